@@ -1,0 +1,95 @@
+// A street that has been laid out, and how to find one's place along it.
+import vectors
+import ./plan { Bend, Plan, Point, Slice }
+import ./roadway { Coordinate, Gate, Post, Roadway, Share, Station }
+
+pub const sidewalk_meters = 2.5
+
+pub type Street {
+  pub readonly slices: List<Slice>,
+  pub readonly bends: List<Bend>,
+  pub readonly half_width: F64,
+  pub readonly roadway: Roadway,
+}
+
+// A position on the street. Progress is counted in slices, so 2.5 is halfway from slice 2 to 3.
+pub data Place { progress: F64, offset: F64 }
+
+pub fn Street.new(drawn: Plan) -> Street {
+  (slices, bends) = drawn.lay_out()
+  gates =
+    slices.map(slice => Gate { left: post_at(slice.left_end()), right: post_at(slice.right_end()) })
+  permitted = Roadway.through(gates) else panic("a street plan folds back on itself")
+  Street { slices, bends, half_width: drawn.half_width, roadway: permitted }
+}
+
+pub fn to_millimeters(meters: F64) -> Int {
+  (meters * 1000.0).round().to_int() else panic("a distance isn't a number")
+}
+
+pub fn to_share(part: F64) -> Share {
+  (part * F64(roadway.whole)).round().to_int_clamped(0, roadway.whole)
+}
+
+fn post_at(point: Point) -> Post {
+  Post { x: to_millimeters(point.x), y: to_millimeters(point.y) }
+}
+
+// The progress at the last slice.
+pub fn Street.end(self) -> F64 { F64(@slices.size - 1) }
+
+fn Street.cell_at(self, progress: F64) -> Size {
+  progress.floor().to_int_clamped(0, @slices.size - 2)
+}
+
+pub fn Street.station_at(self, progress: F64) -> Station {
+  cell = @cell_at(progress)
+  Station { cell, along: to_share(progress - F64(cell)) }
+}
+
+pub fn Street.slice_at(self, progress: F64) -> Slice {
+  cell = @cell_at(progress)
+  (near, far, part) = (@slices[cell], @slices[cell + 1], progress - F64(cell))
+  Slice {
+    center: near.center.mix(far.center, part),
+    right: near.right.mix(far.right, part),
+    left_limit: near.left_limit + (far.left_limit - near.left_limit) * part,
+    right_limit: near.right_limit + (far.right_limit - near.right_limit) * part,
+  }
+}
+
+pub fn Street.point_at(self, place: Place) -> Point {
+  @slice_at(place.progress).point(place.offset)
+}
+
+// Finds a point by walking along the street from a place near it. One that's past either end of the
+// street is put on that end.
+pub fn Street.place_of(self, point: Point, near: Place) -> Place {
+  var cell = @cell_at(near.progress)
+  while cell > 0 and @meters_past(cell, point) < 0.0 { cell -= 1 }
+  while cell < @slices.size - 2 and @meters_past(cell + 1, point) >= 0.0 { cell += 1 }
+
+  (behind, ahead) = (@meters_past(cell, point), -@meters_past(cell + 1, point))
+  progress = F64(cell) + (behind / (behind + ahead)).clamp(0.0, 1.0)
+  slice = @slice_at(progress)
+  Place { progress, offset: (point - slice.center).dot(slice.right) / slice.right.length_squared() }
+}
+
+fn Street.meters_past(self, slice: Int, point: Point) -> F64 {
+  (point - @slices[slice].center).dot(@slices[slice].forward())
+}
+
+// How far a place is inside the nearer limit. It's negative where no runner may go.
+pub fn Street.room_at(self, place: Place) -> F64 {
+  slice = @slice_at(place.progress)
+  min(place.offset - slice.left_limit, slice.right_limit - place.offset)
+}
+
+// The slices where each section ends. There's one section for each bend, so they end halfway from
+// one bend to the next, and at the end of the street.
+pub fn Street.checkpoints(self) -> List<Size> {
+  var found = List<Size>()
+  for i in 1..@bends.size { found.push((@bends[i - 1].last + @bends[i].first) / 2) }
+  found.push(@slices.size - 1)
+  found
+}
