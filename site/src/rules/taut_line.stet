@@ -1,0 +1,49 @@
+// The reference line, which is the shortest way that a runner could legally take.
+import vectors { vec2 }
+import ./funnel { Opening }
+import ./plan { Point, Slice }
+import ./roadway { Roadway, Spot, keeps_to }
+import ./street { Street }
+
+// The funnel only proposes where to cross each gate. The line itself is made by the roadway, so no
+// mistake or rounding in the funnel can take it off the road.
+pub type TautLine { pub readonly roadway: Roadway, pub readonly spots: List<Spot> }
+  claim keeps_to(@roadway, @spots)
+  claim @spots.size >= 2
+
+// The line from the start of the street to a finish at this progress.
+pub fn TautLine.new(road: Street, progress: F64) -> TautLine {
+  claim result.roadway == road.roadway
+
+  finish = road.station_at(progress)
+  var openings = road.slices[..finish.cell + 1].map(opening_of)
+
+  // The funnel needs its last two openings to be apart, however slightly.
+  openings.push(opening_of(road.slice_at(max(progress, F64(finish.cell) + 0.0001))))
+  crossings = funnel.crossings(openings).map(street.to_share)
+  TautLine { roadway: road.roadway, spots: road.roadway.line(crossings, finish) }
+}
+
+fn opening_of(slice: Slice) -> Opening {
+  Opening { left: slice.left_end(), right: slice.right_end() }
+}
+
+fn in_meters(spot: Spot) -> Point {
+  vec2(F64(spot.x), F64(spot.y)) / F64(roadway.units_per_millimeter * 1000)
+}
+
+// A point on each slice that the line crosses, and then one on the finish.
+pub fn TautLine.points(self) -> List<Point> { @spots.map(in_meters) }
+
+// The length as far as one of those points. It's rounded down, so that a course can't pass on a
+// part of a millimeter.
+pub fn TautLine.millimeters_to(self, slice: Size) -> Int {
+  var meters = 0.0
+  for i in 0..slice {
+    meters += (in_meters(@spots[i + 1]) - in_meters(@spots[i])).length()
+  }
+
+  (meters * 1000.0).floor().to_int() else panic("a line has no length")
+}
+
+pub fn TautLine.millimeters(self) -> Int { @millimeters_to(@spots.size - 1) }

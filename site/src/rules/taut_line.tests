@@ -1,0 +1,75 @@
+import math { pi }
+import ./fixtures { elbow, zigzag }
+
+test "the line hugs the inside of a bend" {
+  // That's two straights of 90 m, and a quarter circle of radius 5 m in 16 chords.
+  expect (180.0 + 16.0 * 10.0 * (pi / 64.0).sin()).is_near(187.8508, 0.0001)
+  expect TautLine(elbow(), elbow().end()).millimeters() == 187_850
+}
+
+test "the line goes around the cones" {
+  // The radius is now 10.3 m, which makes the bend 16.17 m. To start and finish in line with the
+  // cones is shortest, so the straights are still 90 m.
+  coned = elbow(lane: :left_half)
+  expect TautLine(coned, coned.end()).millimeters() / 10 == 19_617
+}
+
+test "the line crosses the road on a diagonal between opposite bends" {
+  // The pivots are 82.46 m apart, so the tangent between their circles is 81.85 m long. It heads
+  // 82.93° south of east, which makes each arc 7.24 m.
+  expect TautLine(zigzag(), zigzag().end()).millimeters() / 10 == 27_632
+}
+
+test "a finish on the start line makes a line of no length" {
+  expect TautLine(elbow(), 0.0).millimeters() == 0
+}
+
+test "the line is as short as a slow search finds, wherever the finish is" (along: u8) {
+  for road in [zigzag(), elbow(lane: :left_half), elbow(lane: :right_half)] {
+    expect_shortest(road, (F64(along) + 0.5) / 256.0 * road.end())
+  }
+}
+
+pub fn expect_shortest(road: Street, progress: F64) {
+  var openings = road.slices[..road.station_at(progress).cell + 1].map(opening_of)
+  openings.push(opening_of(road.slice_at(progress)))
+
+  // The roadway's posts are rounded to millimeters, and the slices aren't.
+  expect F64(TautLine(road, progress).millimeters()).is_near(shortest_way(openings) * 1000.0, 4.0)
+}
+
+// Tries every straight leg between two ends of openings, and from each end to the start and finish.
+fn shortest_way(openings: [Opening]) -> F64 {
+  last = openings.size - 1
+  var reached = List<(Int, Point, F64)>(), shortest = F64.infinity()
+  for i, opening in openings {
+    for end in [opening.left, opening.right] {
+      var best = leg(openings, 0, foot(openings[0], end), i, end)
+      for (j, earlier, so_far) in reached {
+        if j < i { best = min(best, so_far + leg(openings, j, earlier, i, end)) }
+      }
+
+      reached.push((i, end, best))
+      shortest = min(shortest, best + leg(openings, i, end, last, foot(openings[last], end)))
+    }
+  }
+
+  shortest
+}
+
+fn foot(line: Opening, point: Point) -> Point {
+  span = line.right - line.left
+  line.left + span * ((point - line.left).dot(span) / span.dot(span)).clamp(0.0, 1.0)
+}
+
+// A leg that misses an opening on its way is infinitely long.
+fn leg(openings: [Opening], first: Int, from: Point, last: Int, to: Point) -> F64 {
+  for i in first + 1..last {
+    if (to - from).cross(openings[i].left - from) > 1e-7
+        or (to - from).cross(openings[i].right - from) < -1e-7 {
+      return F64.infinity()
+    }
+  }
+
+  (to - from).length()
+}
