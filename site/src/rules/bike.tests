@@ -1,0 +1,36 @@
+import vectors { vec2 }
+import ./fixtures { elbow }
+
+fn ridden_to(road: Street, x: F64, y: F64) -> Bike {
+  var bike = Bike(road, Place { progress: 0.0, offset: 0.0 })
+  for _ in 0..3000 {
+    if not bike.step(road, :toward(vec2(x, y)), 28.0, 0.01) { return bike }
+  }
+
+  panic("the bicycle never stopped")
+}
+
+test "the bicycle stops at its target" {
+  expect (ridden_to(elbow(), 60.0, 3.0).position - vec2(60.0, 3.0)).length() < 0.15
+}
+
+test "a target just past the curb leaves it on the limit" {
+  bike = ridden_to(elbow(), 60.0, 5.8)
+  expect bike.position.y.is_near(5.0, 1e-9) and not bike.is_off_limits(elbow())
+}
+
+test "steering squarely at the curb mounts it, as far as the wall" {
+  bike = ridden_to(elbow(), 5.0, 40.0)
+  expect bike.position.y.is_near(7.5, 1e-9) and bike.is_off_limits(elbow())
+}
+
+test "it can't back out of the start" {
+  expect ridden_to(elbow(), -30.0, 0.0).position.x.is_near(0.0, 1e-9)
+}
+
+test "a tap of a key turns it by about a degree, on the spot" {
+  var bike = Bike(elbow(), Place { progress: 0.0, offset: 0.0 })
+  for _ in 0..8 { _ = bike.step(elbow(), :by_hand(false, :right), 28.0, 0.01) }
+  expect bike.aim.y.asin().to_degrees().is_near(1.0, 0.1)
+  expect bike.position == vec2(0.0, 0.0)
+}
