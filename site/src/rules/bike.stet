@@ -96,7 +96,7 @@ fn Bike.roll(edit self, road: Street, meters: F64, may_hop: Bool) -> Bool {
   is_hopping =
     may_hop and @aim.dot(slice.right).abs() > hop_radians.sin() and @speed > turning_speed
   wall = road.half_width + street.sidewalk_meters - plan.clearance
-  offset = if is_hopping or @is_off_limits(road) {
+  offset = if is_hopping or road.is_off_limits(@place) {
     wanted.offset.clamp(-wall, wall)
   } else {
     wanted.offset.clamp(slice.left_limit, slice.right_limit)
@@ -108,5 +108,3 @@ fn Bike.roll(edit self, road: Street, meters: F64, may_hop: Bool) -> Bool {
   @travel = moved.normalize() else @aim
   moved.length() > 0.2 * meters or @speed <= turning_speed
 }
-
-pub fn Bike.is_off_limits(self, road: Street) -> Bool { road.room_at(@place) < -0.001 }

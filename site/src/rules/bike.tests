@@ -16,12 +16,12 @@ test "the bicycle stops at its target" {
 
 test "a target just past the curb leaves it on the limit" {
   bike = ridden_to(elbow(), 60.0, 5.8)
-  expect bike.position.y.is_near(5.0, 1e-9) and not bike.is_off_limits(elbow())
+  expect bike.position.y.is_near(5.0, 1e-9) and not elbow().is_off_limits(bike.place)
 }
 
 test "steering squarely at the curb mounts it, as far as the wall" {
   bike = ridden_to(elbow(), 5.0, 40.0)
-  expect bike.position.y.is_near(7.5, 1e-9) and bike.is_off_limits(elbow())
+  expect bike.position.y.is_near(7.5, 1e-9) and elbow().is_off_limits(bike.place)
 }
 
 test "it can't back out of the start" {

@@ -6,10 +6,10 @@ pub const ticks_per_count = 1_000_000
 
 pub type Counter { pub readonly ticks: Size }
 
-pub fn Counter.new(reading: u32) -> Counter {
+pub fn Counter.new(reading: Size) -> Counter {
   claim result.reading() == reading
 
-  Counter { ticks: Int(reading) * ticks_per_count }
+  Counter { ticks: reading * ticks_per_count }
 }
 
 // The whole number that the dials show.

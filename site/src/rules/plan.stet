@@ -33,6 +33,8 @@ pub fn corner(name: Str, x: F64, y: F64, radius: F64 = 11.0, lane: Lane = :full)
   Corner { name, at: vec2(x, y), radius, lane }
 }
 
+pub fn mix(from: F64, to: F64, part: F64) -> F64 { from + (to - from) * part }
+
 pub fn direction(radians: F64) -> Point { vec2(radians.cos(), radians.sin()) }
 
 // The angle from one direction to another, which is positive for a turn to the right.

@@ -1,6 +1,6 @@
 // A street that has been laid out, and how to find one's place along it.
 import vectors
-import ./plan { Bend, Plan, Point, Slice }
+import ./plan { Bend, Plan, Point, Slice, mix }
 import ./roadway { Coordinate, Gate, Post, Roadway, Share, Station }
 
 pub const sidewalk_meters = 2.5
@@ -14,6 +14,10 @@ pub type Street {
 
 // A position on the street. Progress is counted in slices, so 2.5 is halfway from slice 2 to 3.
 pub data Place { progress: F64, offset: F64 }
+
+pub fn Place.mix(self, to: Place, part: F64) -> Place {
+  Place { progress: mix(@progress, to.progress, part), offset: mix(@offset, to.offset, part) }
+}
 
 pub fn Street.new(drawn: Plan) -> Street {
   (slices, bends) = drawn.lay_out()
@@ -53,8 +57,8 @@ pub fn Street.slice_at(self, progress: F64) -> Slice {
   Slice {
     center: near.center.mix(far.center, part),
     right: near.right.mix(far.right, part),
-    left_limit: near.left_limit + (far.left_limit - near.left_limit) * part,
-    right_limit: near.right_limit + (far.right_limit - near.right_limit) * part,
+    left_limit: mix(near.left_limit, far.left_limit, part),
+    right_limit: mix(near.right_limit, far.right_limit, part),
   }
 }
 
@@ -84,6 +88,8 @@ pub fn Street.room_at(self, place: Place) -> F64 {
   slice = @slice_at(place.progress)
   min(place.offset - slice.left_limit, slice.right_limit - place.offset)
 }
+
+pub fn Street.is_off_limits(self, place: Place) -> Bool { @room_at(place) < -0.001 }
 
 // The slices where each section ends. There's one section for each bend, so they end halfway from
 // one bend to the next, and at the end of the street.

@@ -1,0 +1,158 @@
+// One ride along a street, with all that the counter, the notebook and the debrief know of it.
+import ./bike { Bike, Steering }
+import ./counter { Counter, Logbook }
+import ./plan { Point, mix }
+import ./street { Place, Street }
+
+// These are a Jones counter's gearing, and a road tire at 10 °C.
+const counts_per_turn = 260.0 / 11.0
+const cold_tire_meters = 2.096
+const growth_per_degree = 0.00013
+
+// The bicycle moves in steps no longer than this, so that it rides the same at any frame rate.
+const step_seconds = 1.0 / 120.0
+
+const trail_spacing_meters = 0.4
+
+// The bicycle rolls the last of the way by itself, so that nobody is left a hair from the end.
+const coasting_meters = 2.0
+
+// The temperature goes from the first to the second in the course of the ride.
+pub data Conditions { start_celsius: F64, end_celsius: F64, top_speed: F64 }
+
+// A moment of the ride. Its distances are from the start, and its ticks are the counter's.
+pub data Sample {
+  point: Point,
+  place: Place,
+  meters: F64 = 0.0,
+  off_limits_meters: F64 = 0.0,
+  ticks: Size,
+}
+
+pub type Ride {
+  pub readonly bike: Bike,
+  pub readonly counter: Counter,
+  pub readonly logbook: Logbook,
+  pub readonly now: Sample,
+  pub readonly trail: List<Sample>,
+  // There's a split for each reading in the logbook.
+  pub readonly splits: List<Sample>,
+  pub readonly is_finished: Bool = false,
+  checkpoints: List<Size>,
+  conditions: Conditions,
+  part_done: F64 = 0.0,
+}
+  claim @logbook.latest() <= @counter.reading()
+  // So the sections of a finished ride hold every count that the wheel made.
+  claim if @is_finished { @logbook.latest() == @counter.reading() }
+
+// A warm tire is larger, so it makes fewer counts.
+fn counts_per_meter(celsius: F64) -> F64 {
+  counts_per_turn / (cold_tire_meters * (1.0 + growth_per_degree * (celsius - 10.0)))
+}
+
+// Before each ride, a measurer spins the wheel until the counter has just clicked over.
+pub fn Ride.new(road: Street, offset: F64, reading: Size, conditions: Conditions) -> Ride {
+  claim result.logbook.readings == [reading] and result.counter.reading() == reading
+
+  bicycle = Bike(road, Place { progress: 0.0, offset })
+  dials = Counter(reading)
+  now = Sample { point: bicycle.position, place: bicycle.place, ticks: dials.ticks }
+  Ride {
+    bike: bicycle,
+    counter: dials,
+    logbook: Logbook(reading),
+    now,
+    trail: [now],
+    splits: [now],
+    checkpoints: road.checkpoints(),
+    conditions,
+  }
+}
+
+pub fn Ride.celsius(self) -> F64 {
+  mix(@conditions.start_celsius, @conditions.end_celsius, @part_done)
+}
+
+pub fn Ride.counts(self) -> Int { @counter.reading() - @logbook.first() }
+
+// Returns false if the bicycle has come to rest.
+pub fn Ride.advance(edit self, road: Street, steering: Steering, seconds: F64) -> Bool {
+  steps = (seconds / step_seconds).ceil().to_int_clamped(0, 1000)
+  var is_moving = true
+  for _ in 0..steps {
+    if @is_finished { return false }
+    chosen = @coasting(road) else steering
+    is_moving = @bike.step(road, chosen, @conditions.top_speed, seconds / F64(steps))
+    @follow_bike(road)
+  }
+
+  is_moving
+}
+
+fn Ride.coasting(self, road: Street) -> Steering? {
+  end = road.slice_at(road.end())
+  is_near = @bike.place.progress > road.end() - 1.0
+    and (end.center - @bike.position).dot(end.forward()) < coasting_meters
+  if is_near { :toward(@bike.position + end.forward() * 10.0) } else { none }
+}
+
+// A step that passes a checkpoint is recorded in two parts, so that it's read right on the mark.
+fn Ride.follow_bike(edit self, road: Street) {
+  require not @is_finished
+
+  checkpoint = F64(@checkpoints[@splits.size - 1])
+  if @bike.place.progress >= checkpoint {
+    part = (checkpoint - @now.place.progress) / (@bike.place.progress - @now.place.progress)
+    offset = mix(@now.place.offset, @bike.place.offset, part)
+    @record(road, Place { progress: checkpoint, offset })
+    @logbook.note(@counter.reading())
+    @splits.push(@now)
+    if @splits.size > @checkpoints.size {
+      @trail.push(@now)
+      @is_finished = true
+      return
+    }
+  }
+
+  @record(road, @bike.place)
+}
+
+fn Ride.record(edit self, road: Street, place: Place) {
+  require not @is_finished
+
+  point = road.point_at(place)
+  meters = (point - @now.point).length()
+  ticks = meters * counts_per_meter(@celsius()) * F64(counter.ticks_per_count)
+  @counter.turn(ticks.round().to_int() else panic("the bicycle is nowhere"))
+  @now = Sample {
+    point,
+    place,
+    meters: @now.meters + meters,
+    off_limits_meters: @now.off_limits_meters
+      + (if road.is_off_limits(place) { meters } else { 0.0 }),
+    ticks: @counter.ticks,
+  }
+
+  @part_done = max(@part_done, place.progress / road.end())
+  if @now.meters - @trail[@trail.size - 1].meters >= trail_spacing_meters { @trail.push(@now) }
+}
+
+// The moment when the counter had gone this many counts from the start.
+pub fn Ride.at_count(self, counts: Int) -> Sample {
+  require @is_finished and 0 <= counts <= @counts()
+
+  ticks = (@logbook.first() + counts) * counter.ticks_per_count
+  index = @trail.partition_point(sample => sample.ticks < ticks)
+  if index == 0 { return @trail[0] }
+
+  (before, after) = (@trail[index - 1], @trail[index])
+  part = F64(ticks - before.ticks) / F64(after.ticks - before.ticks)
+  Sample {
+    point: before.point.mix(after.point, part),
+    place: before.place.mix(after.place, part),
+    meters: mix(before.meters, after.meters, part),
+    off_limits_meters: mix(before.off_limits_meters, after.off_limits_meters, part),
+    ticks,
+  }
+}

@@ -1,0 +1,69 @@
+import vectors { vec2 }
+import ./fixtures { zigzag }
+import ./plan { Plan }
+
+const cool = Conditions { start_celsius: 10.0, end_celsius: 10.0, top_speed: 28.0 }
+
+fn straight() -> Street {
+  Street(Plan { start: vec2(0.0, 0.0), end: vec2(300.0, 0.0), half_width: 5.3 })
+}
+
+// Rides straight to each of the targets in turn.
+pub fn ride_through(
+  road: Street,
+  targets: [(F64, F64)],
+  conditions: Conditions = cool,
+  frame: F64 = 0.1,
+) -> Ride {
+  var ride = Ride(road, 0.0, 5000, conditions)
+  for (x, y) in targets {
+    while ride.advance(road, :toward(vec2(x, y)), frame) {}
+  }
+
+  ride
+}
+
+test "300 m on a cold tire is 3,383 counts, at any frame rate" {
+  // 300 / 2.096 × 260 / 11 is 3,383.07.
+  ride = ride_through(straight(), [(300.0, 0.0)], frame: each(0.004, 0.017, 0.1))
+  expect ride.is_finished and ride.logbook.readings == [5000, 8383]
+}
+
+test "a tire that's 20 degrees warmer makes 9 fewer" {
+  warm = Conditions { ..cool, start_celsius: 30.0, end_celsius: 30.0 }
+  expect ride_through(straight(), [(300.0, 0.0)], conditions: warm).counts() == 3374
+}
+
+test "the counter goes on adding when she doubles back, and a checkpoint is noted only once" {
+  ride = ride_through(zigzag(), [
+    (100.0, 0.0), (100.0, 60.0), (100.0, 40.0), (100.0, 100.0), (200.0, 100.0),
+  ])
+  expect ride.now.meters.is_near(340.0, 1.0)
+  expect ride.logbook.sections().size == 2
+  expect ride.splits[1].meters.is_near(150.0, 0.3)
+}
+
+test "a count leads back to where it clicked" {
+  ride = ride_through(straight(), [(300.0, 0.0)])
+  expect ride.at_count(0).point.x == 0.0
+  expect ride.at_count(1300).point.x.is_near(115.28, 1e-4)
+  expect ride.at_count(3383).meters.is_near(299.994, 1e-3)
+}
+
+test "only the meters on the sidewalk are off limits" {
+  ride =
+    ride_through(straight(), [(50.0, 0.0), (50.0, 7.0), (80.0, 7.0), (80.0, 0.0), (300.0, 0.0)])
+  expect ride.now.off_limits_meters.is_near(34.0, 0.5)
+}
+
+test "wherever she steers, she stays between the walls and never jumps" (targets: List<(u8, i8)>) {
+  road = zigzag()
+  var ride = Ride(road, 0.0, 0, cool)
+  for (x, y) in targets[..min(targets.size, 8)] {
+    for _ in 0..30 {
+      before = ride.now.point
+      _ = ride.advance(road, :toward(vec2(F64(x), F64(y))), 0.1)
+      expect ride.now.place.offset.abs() <= 7.5 and (ride.now.point - before).length() <= 3.0
+    }
+  }
+}
