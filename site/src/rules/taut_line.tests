@@ -1,4 +1,5 @@
 import math { pi }
+import ./courses { Course }
 import ./fixtures { elbow, zigzag }
 
 test "the line hugs the inside of a bend" {
@@ -30,7 +31,27 @@ test "the line is as short as a slow search finds, wherever the finish is" (alon
   }
 }
 
-pub fn expect_shortest(road: Street, progress: F64) {
+test "the line is the shortest on each real course" {
+  road = Street(each(Course.harbor, Course.old_town, Course.park).plan())
+  for part in 1..=12 { expect_shortest(road, road.end() * F64(part) / 12.01) }
+}
+
+test "the line keeps 30 cm from the curbs and cones that are drawn" (course: Course, along: u8) {
+  road = Street(course.plan())
+  points = TautLine(road, F64(along) / 255.0 * road.end()).points()
+  for i in 1..points.size {
+    for part in [0.0, 0.5, 1.0] {
+      place = road.place_of(points[i - 1].mix(points[i], part), street.Place {
+        progress: F64(i),
+        offset: 0.0,
+      })
+
+      expect road.room_at(place) > -0.001
+    }
+  }
+}
+
+fn expect_shortest(road: Street, progress: F64) {
   var openings = road.slices[..road.station_at(progress).cell + 1].map(opening_of)
   openings.push(opening_of(road.slice_at(progress)))
 
