@@ -1,0 +1,126 @@
+// The debrief, which says how long the course really is, and where the difference came from. Its
+// figures are whole centimeters, so that they add up exactly as they're shown.
+import ./calibration { counts_for, millimeters_for }
+import ./ride { Ride, Sample }
+import ./street { Street }
+import ./taut_line { TautLine }
+import ./verdict { Verdict, judge }
+
+// A marker for an advertised distance, which was put where the ride had made this many counts.
+pub data Nail { meters: Int, counts: Int }
+
+// The constant as it was calibrated, and as it was used, with any safety factor.
+pub data Constants { plain: Int, working: Int }
+
+// The lengths of the ride and of the line, either through one bend or all the way from the start.
+pub data Lengths { ridden: Int = 0, line: Int = 0, off_limits: Int = 0 }
+
+pub data MarkerCheck { meters: Int, actual: Int }
+
+pub type Report {
+  pub readonly line: TautLine,
+  pub readonly advertised_meters: Int,
+  pub readonly verdict: Verdict,
+  pub readonly length: Int,
+  // These are what the course gained by the safety factor, by where the finish was put, by the
+  // tire's being other than calibrated, and at each bend.
+  pub readonly safety: Int,
+  pub readonly placing: Int,
+  pub readonly tire: Int,
+  pub readonly bends: List<Lengths>,
+  pub readonly markers: List<MarkerCheck>,
+}
+  claim (@verdict == :short) == (@line.millimeters() < @advertised_meters * 1000)
+  // The length that's shown never contradicts the verdict.
+  claim (@verdict == :short) == (@length < @advertised_meters * 100)
+  // Every centimeter of the difference is accounted for.
+  claim @length == @advertised_meters * 100 + @safety + @placing + @tire + @bends.sum(gained)
+
+// A ride that's longer than the line uses up counts, so the course loses that much.
+pub fn gain(lengths: Lengths) -> Int {
+  claim result == gained(lengths)
+
+  lengths.line - lengths.ridden
+}
+
+// The claims add this up in place of `gain`, since it can't overflow.
+spec fn gained(lengths: Lengths) -> Int { lengths.line - lengths.ridden }
+
+pub fn Report.margin(self) -> Int { @length - @advertised_meters * 100 }
+
+// The last nail is the finish.
+pub fn Report.new(road: Street, ride: Ride, nails: [Nail], constants: Constants) -> Report {
+  require not nails.is_empty()
+  claim result.advertised_meters == nails[nails.size - 1].meters
+  claim result.line.roadway == road.roadway
+
+  nail = nails[nails.size - 1]
+  finish = ride.at_count(nail.counts)
+  line = TautLine(road, finish.place.progress)
+  whole = lengths_to(finish, line.millimeters())
+  planned = believed(counts_for(nail.meters * 1000, constants.working), constants)
+  placed = believed(nail.counts, constants)
+  Report {
+    advertised_meters: nail.meters,
+    verdict: judge(line.millimeters(), nail.meters),
+    length: whole.line,
+    safety: planned - nail.meters * 100,
+    placing: placed - planned,
+    tire: whole.ridden - placed,
+    bends: split(whole, checkpoints_before(finish, road, ride, line)),
+    markers: nails.map(marker => check(marker, road, ride)),
+    line,
+  }
+}
+
+fn centimeters(millimeters: Int) -> Int { millimeters.floor_div(10) }
+
+fn believed(counts: Int, constants: Constants) -> Int {
+  centimeters(millimeters_for(counts, constants.plain))
+}
+
+fn lengths_to(sample: Sample, line_millimeters: Int) -> Lengths {
+  Lengths {
+    ridden: centimeters(street.to_millimeters(sample.meters)),
+    line: centimeters(line_millimeters),
+    off_limits: centimeters(street.to_millimeters(sample.off_limits_meters)),
+  }
+}
+
+// A bend that begins after the finish is no part of the course, and gets no section.
+fn checkpoints_before(finish: Sample, road: Street, ride: Ride, line: TautLine) -> List<Lengths> {
+  reached = road.bends.count(bend => F64(bend.first) < finish.place.progress)
+  checkpoints = road.checkpoints()
+  List.filled_by(
+    max(reached - 1, 0),
+    i => lengths_to(ride.splits[i + 1], line.millimeters_to(checkpoints[i])),
+  )
+}
+
+fn split(whole: Lengths, checkpoints: [Lengths]) -> List<Lengths> {
+  claim result.sum(gained) == gained(whole)
+
+  var sections = List<Lengths>(), before = Lengths {}
+  for checkpoint in checkpoints {
+    invariant sections.sum(gained) == gained(before)
+
+    sections.push(checkpoint.since(before))
+    before = checkpoint
+  }
+
+  sections.push(whole.since(before))
+  sections
+}
+
+fn Lengths.since(self, before: Lengths) -> Lengths {
+  Lengths {
+    ridden: @ridden - before.ridden,
+    line: @line - before.line,
+    off_limits: @off_limits - before.off_limits,
+  }
+}
+
+fn check(nail: Nail, road: Street, ride: Ride) -> MarkerCheck {
+  line = TautLine(road, ride.at_count(nail.counts).place.progress)
+  MarkerCheck { meters: nail.meters, actual: centimeters(line.millimeters()) }
+}
