@@ -1,0 +1,189 @@
+// A day's work on one course, from the first calibration to the debrief. Whatever isn't allowed at
+// the present stage does nothing.
+import ./bike { Steering }
+import ./calibration { Method, constant_from, counts_for }
+import ./counter { Logbook }
+import ./courses { Course }
+import ./report { Constants, Nail, Report }
+import ./ride { Conditions, Ride }
+import ./street { Place, Street }
+import ./taut_line { TautLine }
+
+pub const fewest_calibration_rides = 2
+pub const most_calibration_rides = 4
+
+const first_reading = 104_000
+
+// These are in meters a second. Time is compressed, and more so where there's no steering to do.
+const course_speed = 28.0
+const straight_speed = 75.0
+
+pub table Stage | title: Str {
+  morning       | "Calibrate"
+  riding        | "Ride"
+  afternoon     | "Recalibrate"
+  marking       | "Mark"
+  debrief       | "Debrief"
+}
+
+pub type Refusal = not_past_previous | beyond_ride
+
+pub type Survey {
+  pub readonly course: Course,
+  pub readonly stage: Stage = :morning,
+  // The street that she's on, and her ride along it. From marking on, they're the course's again.
+  pub readonly road: Street,
+  pub readonly ride: Ride,
+  pub readonly morning: List<Logbook> = [],
+  pub readonly afternoon: List<Logbook> = [],
+  pub readonly method: Method = Method {},
+  pub readonly nails: List<Nail> = [],
+  course_ride: Ride? = none,
+  is_outward: Bool = true,
+}
+  claim every i in 1..@nails.size { @nails[i - 1].counts < @nails[i].counts }
+
+pub fn Survey.new(course: Course) -> Survey {
+  road = Street(courses.straight_plan(true))
+  Survey { course, ride: calibration_ride(road, first_reading, course.morning_celsius), road }
+}
+
+fn calibration_ride(road: Street, reading: Size, celsius: F64) -> Ride {
+  steady = Conditions { start_celsius: celsius, end_celsius: celsius, top_speed: straight_speed }
+  Ride(road, 0.0, reading, steady)
+}
+
+pub fn Survey.is_calibrating(self) -> Bool { @stage is :morning | :afternoon }
+
+// The rides of the calibration that's under way.
+pub fn Survey.calibration_rides(self) -> [Logbook] {
+  if @stage == :morning { @morning } else { @afternoon }
+}
+
+pub fn Survey.can_ride(self) -> Bool {
+  if @is_calibrating() {
+    @calibration_rides().size < most_calibration_rides
+  } else {
+    not @ride.is_finished
+  }
+}
+
+// Returns false if the bicycle has come to rest.
+pub fn Survey.advance(edit self, steering: Steering, seconds: F64) -> Bool {
+  if not @can_ride() { return false }
+  is_moving = @ride.advance(@road, steering, seconds)
+  if not @ride.is_finished { return is_moving }
+
+  if @is_calibrating() {
+    edit rides = if @stage == :morning { @morning } else { @afternoon }
+    rides.push(@ride.logbook)
+    @line_up_on_straight(not @is_outward)
+  }
+
+  false
+}
+
+pub fn Survey.strike_out(edit self, index: Size) {
+  if not @is_calibrating() { return }
+  edit rides = if @stage == :morning { @morning } else { @afternoon }
+  if index < rides.size { _ = rides.remove(index) }
+}
+
+fn Survey.line_up_on_straight(edit self, is_outward: Bool) {
+  celsius = if @stage == :morning { @course.morning_celsius } else { @course.afternoon_celsius }
+  @is_outward = is_outward
+  @road = Street(courses.straight_plan(is_outward))
+  @ride = calibration_ride(@road, @ride.counter.reading(), celsius)
+}
+
+// She starts where the line does, so that a perfect ride is possible.
+fn Survey.line_up_on_course(edit self) {
+  @stage = :riding
+  @road = Street(@course.plan())
+  line = TautLine(@road, @road.end())
+  start = @road.place_of(line.points()[0], Place { progress: 0.0, offset: 0.0 })
+  conditions = Conditions {
+    start_celsius: @course.morning_celsius,
+    end_celsius: @course.afternoon_celsius,
+    top_speed: course_speed,
+  }
+
+  @ride = Ride(@road, start.offset, @ride.counter.reading(), conditions)
+}
+
+// Goes back to the start of the course, and keeps only the morning's calibration and the method.
+pub fn Survey.ride_again(edit self) {
+  if @stage == :morning { return }
+  @afternoon.clear()
+  @nails.clear()
+  @line_up_on_course()
+}
+
+pub fn Survey.can_go_on(self) -> Bool {
+  match @stage {
+    :morning | :afternoon => @calibration_rides().size >= fewest_calibration_rides
+    :riding => @ride.is_finished
+    :marking => @next_marker() is none
+    :debrief => false
+  }
+}
+
+pub fn Survey.go_on(edit self) {
+  if not @can_go_on() { return }
+  match @stage {
+    :morning => @line_up_on_course()
+    :riding => {
+      @stage = :afternoon
+      @course_ride = @ride
+      @line_up_on_straight(true)
+    }
+    :afternoon => {
+      @stage = :marking
+      @road = Street(@course.plan())
+      @ride = @course_ride.take() else panic("the course was never ridden")
+    }
+    :marking | :debrief => @stage = :debrief
+  }
+}
+
+pub fn constant_of(rides: [Logbook]) -> Int? {
+  if rides.is_empty() { none } else { constant_from(rides.map(Logbook.whole_ride)) }
+}
+
+pub fn Survey.constants(self) -> Constants? {
+  (morning, afternoon) = (try constant_of(@morning), try constant_of(@afternoon))
+  Constants {
+    plain: @method.basis.constant(morning, afternoon),
+    working: @method.constant(morning, afternoon),
+  }
+}
+
+pub fn Survey.choose(edit self, method: Method) {
+  if @stage == :marking { @method = method }
+}
+
+// The distance of the first marker that hasn't been placed.
+pub fn Survey.next_marker(self) -> Int? { @course.markers().get(@nails.size) }
+
+// The counts from the start at which the arithmetic puts that marker.
+pub fn Survey.counts_due(self) -> Int? {
+  counts_for((try @next_marker()) * 1000, (try @constants()).working)
+}
+
+pub fn Survey.refusal(self, counts: Int) -> Refusal? {
+  if counts <= (@nails.last()?.counts else 0) { return :not_past_previous }
+  if counts > @ride.counts() { :beyond_ride } else { none }
+}
+
+pub fn Survey.place_marker(edit self, counts: Int) {
+  meters = @next_marker() else return
+  if @stage == :marking and @refusal(counts) is none { @nails.push(Nail { meters, counts }) }
+}
+
+pub fn Survey.pull_up_marker(edit self) -> Nail? {
+  if @stage == :marking { @nails.pop() } else { none }
+}
+
+pub fn Survey.report(self) -> Report? {
+  if @stage == :debrief { Report(@road, @ride, @nails, try @constants()) } else { none }
+}

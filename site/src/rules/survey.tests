@@ -1,0 +1,78 @@
+import vectors { vec2 }
+
+// Rides down the middle of the road to its end.
+fn ride_out(edit survey: Survey) {
+  loop {
+    ahead = survey.road.slice_at(survey.ride.now.place.progress + 4.0)
+    if not survey.advance(:toward(ahead.center), 0.1) { return }
+  }
+}
+
+fn survey_at(stage: Stage, course: Course = :harbor) -> Survey {
+  var survey = Survey(course)
+  while survey.stage != stage {
+    if survey.stage == :marking {
+      survey.place_marker(survey.counts_due() else 0)
+    } else {
+      ride_out(edit survey)
+    }
+
+    survey.go_on()
+  }
+
+  survey
+}
+
+test "calibration takes two rides, and stops at four" {
+  var survey = Survey(:harbor)
+  ride_out(edit survey)
+  survey.go_on()
+  expect survey.stage == :morning
+  for _ in 0..5 { ride_out(edit survey) }
+  expect survey.morning.map(Logbook.whole_ride) == [3382, 3382, 3382, 3382]
+  survey.strike_out(1)
+  expect survey.morning.map(Logbook.first) == [104_000, 110_764, 114_146] and survey.can_ride()
+}
+
+test "the afternoon's warm tire gives a smaller constant" {
+  survey = survey_at(:marking)
+  expect constant_of(survey.morning) == 11_274 and constant_of(survey.afternoon) == 11_257
+  expect survey.constants() == Constants { plain: 11_266, working: 11_278 }
+  expect survey.counts_due() == 2820
+}
+
+test "markers go in order, and within the ride" {
+  var survey = survey_at(:marking)
+  for counts in [0, -5, 2820, 2820, 2000, survey.ride.counts() + 1, 5639] {
+    survey.place_marker(counts)
+  }
+
+  expect survey.nails == [Nail { meters: 250, counts: 2820 }, Nail { meters: 500, counts: 5639 }]
+  expect survey.report() is none and not survey.can_go_on()
+}
+
+test "every course fails if it's ridden down the middle" {
+  course = each(Course.harbor, Course.old_town, Course.park)
+  found = survey_at(:debrief, course: course).report() else panic("there's no report")
+  expect found.verdict == :short and found.advertised_meters == course.meters
+}
+
+type Step = ride | wander(i8, i8) | go_on | strike(u8) | place(u16) | pull_up | ride_again
+
+test "no order of steps breaks the day" (stage: Stage, steps: List<Step>) {
+  set_time_limit(120s)
+  var survey = survey_at(stage)
+  for step in steps[..min(steps.size, 12)] {
+    match step {
+      :ride => ride_out(edit survey)
+      :wander(x, y) => _ = survey.advance(:toward(vec2(F64(x), F64(y))), 1.0)
+      :go_on => survey.go_on()
+      :strike(index) => survey.strike_out(index)
+      :place(counts) => survey.place_marker(counts)
+      :pull_up => _ = survey.pull_up_marker()
+      :ride_again => survey.ride_again()
+    }
+  }
+
+  expect (survey.report() is none) == (survey.stage != :debrief)
+}
