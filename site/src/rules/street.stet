@@ -39,6 +39,16 @@ fn post_at(point: Point) -> Post {
   Post { x: to_millimeters(point.x), y: to_millimeters(point.y) }
 }
 
+// The top left and bottom right of a box around the center line.
+pub fn Street.bounds(self) -> (Point, Point) {
+  var low = @slices[0].center, high = @slices[0].center
+  for slice in @slices {
+    (low, high) = (low.min(slice.center), high.max(slice.center))
+  }
+
+  (low, high)
+}
+
 // The progress at the last slice.
 pub fn Street.end(self) -> F64 { F64(@slices.size - 1) }
 
