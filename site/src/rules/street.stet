@@ -76,6 +76,18 @@ pub fn Street.point_at(self, place: Place) -> Point {
   @slice_at(place.progress).point(place.offset)
 }
 
+// The point of the center line that's some way further on, or else its end.
+pub fn Street.center_ahead(self, progress: F64, meters: F64) -> Point {
+  var point = @slice_at(progress).center, left = meters
+  for slice in @slices[@cell_at(progress) + 1..] {
+    step = (slice.center - point).length()
+    if step > left { return point.mix(slice.center, left / step) }
+    (point, left) = (slice.center, left - step)
+  }
+
+  point
+}
+
 // Finds a point by walking along the street from a place near it. One that's past either end of the
 // street is put on that end.
 pub fn Street.place_of(self, point: Point, near: Place) -> Place {

@@ -55,6 +55,12 @@ fn calibration_ride(road: Street, reading: Size, celsius: F64) -> Ride {
 
 pub fn Survey.is_calibrating(self) -> Bool { @stage is :morning | :afternoon }
 
+// How much of the day's warming has happened, from 0 to 1.
+pub fn Survey.daytime(self) -> F64 {
+  (@ride.celsius() - @course.morning_celsius)
+    / (@course.afternoon_celsius - @course.morning_celsius)
+}
+
 // The rides of the calibration that's under way.
 pub fn Survey.calibration_rides(self) -> [Logbook] {
   if @stage == :morning { @morning } else { @afternoon }

@@ -4,6 +4,7 @@ import ../map/scenery { Scenery }
 import ../rules/courses { Course }
 import ../rules/street { Street }
 import ../rules/taut_line { TautLine }
+import ../state/session
 
 pub view Home() {
   <main class="home">
@@ -63,6 +64,9 @@ view CourseCard(course: Course) {
       <h3>{course.title}</h3>
       <p>{courses.blurb(course)}</p>
       <p class="muted">"{course.meters.with_commas()} m · {road.bends.size} bends"</p>
+      <button class.primary={course == :harbor} on.click={session.begin(course)}>
+        "Measure {course.title}"
+      </button>
     </div>
   </li>
 }

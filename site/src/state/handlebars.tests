@@ -1,0 +1,60 @@
+import test_tabs { BrowserTab, wait }
+import ../steps { click_map, open_course, reading }
+
+with test_tabs
+
+fn is_still(tab: BrowserTab) -> Bool {
+  wait(200ms)
+  before = reading(tab)
+  wait(1s)
+  reading(tab) == before
+}
+
+test "a click rides to that point, and the counter shows how far it was" {
+  tab = open_course()
+  click_map(tab, 50.0, 0.0)
+  wait(5s)
+
+  // 50 m is 563.8 counts, and she stops up to 15 cm before her target.
+  expect 104_562 <= reading(tab) <= 104_563 and is_still(tab)
+}
+
+test "a held pointer leads her on past the point that was first under it" {
+  tab = open_course()
+  tab.point_at("Map", 30.0, 0.0)
+  tab.pointer_down()
+  wait(3s)
+  expect reading(tab) > 105_000
+}
+
+test "a key pedals only while it's down" {
+  tab = open_course()
+  tab.key_down("up")
+  expect not is_still(tab)
+  tab.key_up("up")
+  expect is_still(tab)
+}
+
+test "a key that's still down at the far nail doesn't start the ride back" {
+  tab = open_course()
+  tab.key_down("up")
+  wait(7s)
+  tab.key_repeat("up")
+  expect is_still(tab) and reading(tab) == 107_382
+}
+
+test "the brake stops her on the way to a target" {
+  tab = open_course()
+  click_map(tab, 90.0, 0.0)
+  wait(500ms)
+  tab.press("down")
+  expect is_still(tab) and 104_000 < reading(tab) < 104_500
+}
+
+test "a touch that's interrupted stops her" {
+  tab = open_course()
+  tab.finger_down("Map", 60.0, 0.0)
+  wait(1s)
+  tab.cancel_touch()
+  expect is_still(tab) and reading(tab) > 104_000
+}
