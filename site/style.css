@@ -17,7 +17,7 @@
 }
 
 body { background: var(--paper) }
-p { margin: 0 }
+h1, h2, h3, p { margin: 0 }
 
 .land { display: block; background: var(--land) }
 
@@ -56,3 +56,40 @@ p { margin: 0 }
 .key-ride { --key: var(--ride) }
 .key-line { --key: var(--line) }
 .key-off-limits { --key: var(--off-limits) }
+
+/* The notebook's pages share these. */
+.notebook {
+  display: flex;
+  flex-direction: column;
+  gap: 0.85rem;
+  padding: 1.25rem 1.25rem 0;
+  overflow-y: auto;
+  border-left: 1px solid var(--border);
+  outline: none;
+}
+.notebook > * { flex: none }
+.notebook h2 { font: 700 1.6rem / 1.15 var(--font-heading) }
+.notebook ul { margin: 0; padding-left: 1.1rem }
+.notebook :is(th, td) { padding: 0.3rem 0.45rem; height: auto }
+.notebook footer {
+  position: sticky;
+  bottom: 0;
+  z-index: 3;
+  display: flex;
+  gap: 0.5rem;
+  margin: auto -1.25rem 0;
+  padding: 0.75rem 1.25rem;
+  border-top: 1px solid var(--border);
+  background: var(--paper);
+}
+.notebook footer > :last-child { flex: 1 }
+
+.sum { display: grid; padding: 0.6rem 0.85rem; border-radius: 0.6rem; background: light-dark(#f1e9d4, #2e2a23) }
+.sum strong { font-size: 1.3rem }
+.blank {
+  padding: 1rem;
+  border: 1px dashed var(--input);
+  border-radius: 0.6rem;
+  color: var(--muted-foreground);
+  text-align: center;
+}

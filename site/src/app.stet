@@ -1,3 +1,4 @@
+import widgets/dialog
 import ./state/handlebars { Lever }
 import ./state/session
 import ./views/field { Field }
@@ -9,6 +10,7 @@ view Page() {
     on.keyup={if lever_for(event.code) is some(lever) { handlebars.release(lever) }}
   >
     if session.is_open { <Field/> } else { <Home/> }
+    <dialog.ConfirmDialog/>
   </div>
 }
 

@@ -1,4 +1,5 @@
 import test_tabs { css, open_tab }
+import ./steps { open_course, reading, ride_straight }
 
 with test_tabs
 
@@ -7,4 +8,20 @@ test "the first screen offers three courses" {
   expect tab.texts(css("h3")) == ["Harbor Kilometer", "Old Town 1500", "Heron Park 2K"]
   expect tab.texts(css(".courses .muted"))
     == ["1,000 m · 9 bends", "1,500 m · 13 bends", "2,000 m · 13 bends"]
+}
+
+test "leaving asks only if there are readings to lose, and the next course starts afresh" {
+  set_time_limit(2m)
+  tab = open_course()
+  tab.click("All courses")
+  tab.click("Measure Old Town 1500")
+  ride_straight(tab)
+  tab.click("All courses")
+  tab.click("Cancel")
+  expect tab.texts(css("h1")) == ["Old Town 1500"] and reading(tab) == 107_383
+
+  tab.click("All courses")
+  tab.click("Leave")
+  tab.click("Measure Heron Park 2K")
+  expect tab.is_visible("No rides yet.") and reading(tab) == 104_000
 }

@@ -1,5 +1,6 @@
 // Steps and questions that the page tests share.
-import test_tabs { BrowserTab, css, open_tab }
+import test_tabs { BrowserTab, css, open_tab, wait }
+import ./rules/courses { Course }
 
 pub fn open_course(title: Str = "Harbor Kilometer") -> BrowserTab {
   tab = open_tab("/")
@@ -17,4 +18,38 @@ pub fn click_map(tab: BrowserTab, x: F64, y: F64) {
   tab.point_at("Map", x, y)
   tab.pointer_down()
   tab.pointer_up()
+}
+
+pub fn rows(tab: BrowserTab, table: Str) -> List<Text> { tab.texts(css("{table} tbody tr")) }
+
+// Reads a figure such as "−1,204.50 m".
+pub fn number(shown: Str) -> F64 {
+  shown.cut(' ').0.replace(",", "").replace("−", "-").to_float() else panic("that's no number")
+}
+
+pub fn ride_straight(tab: BrowserTab) {
+  tab.click("Ride straight to the far nail")
+  wait(6s)
+}
+
+pub fn calibrate(tab: BrowserTab, next_button: Str) {
+  ride_straight(tab)
+  ride_straight(tab)
+  tab.click(next_button)
+}
+
+// Rides from corner to corner of the harbor's plan, in hops that are short enough to be in view.
+pub fn ride_harbor(tab: BrowserTab) {
+  harbor = Course.harbor.plan()
+  var from = harbor.start
+  for to in harbor.corners.map(corner => corner.at) + [harbor.end] {
+    hops = ((to - from).length() / 62.0).ceil().to_int_clamped(1, 10)
+    for hop in 1..=hops {
+      point = from.mix(to, F64(hop) / F64(hops))
+      click_map(tab, point.x, point.y)
+      wait(4s)
+    }
+
+    from = to
+  }
 }

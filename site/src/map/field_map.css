@@ -8,3 +8,4 @@
   cursor: crosshair;
   touch-action: none;
 }
+#map:not(:focus-visible) { outline: none }

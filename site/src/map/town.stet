@@ -28,6 +28,9 @@ pub data Town {
 pub fn Town.new(road: Street, course: Course?) -> Town {
   var rng = random.new(road.slices.size)
   var town = Town { waters: waters_of(course), boats: boats_of(course) }
+  (start, end) = (road.slices[0], road.slice_at(road.end()))
+  town.add_side_street(road, start.center, -start.forward())
+  town.add_side_street(road, end.center, end.forward())
   if course is some(:harbor | :old_town) { town.build_up(road, edit rng) }
   town.plant_trees(road, if course == :park { 1700 } else { 800 }, edit rng)
   town
@@ -109,10 +112,7 @@ fn Town.build_up(edit self, road: Street, edit rng: Rng) {
     from = road.slices[bend.last].center
   }
 
-  (start, end) = (road.slices[0], road.slice_at(road.end()))
-  straights.push(Band { from, to: end.center, radius })
-  @add_side_street(road, start.center, -start.forward())
-  @add_side_street(road, end.center, end.forward())
+  straights.push(Band { from, to: road.slice_at(road.end()).center, radius })
   for frontage in straights + @side_streets {
     for side in [-1.0, 1.0] { @add_houses(road, frontage, side, edit rng) }
   }

@@ -55,6 +55,9 @@ fn calibration_ride(road: Street, reading: Size, celsius: F64) -> Ride {
 
 pub fn Survey.is_calibrating(self) -> Bool { @stage is :morning | :afternoon }
 
+// Whether there are readings that haven't yet led to a report.
+pub fn Survey.is_under_way(self) -> Bool { not @morning.is_empty() and @stage != :debrief }
+
 // How much of the day's warming has happened, from 0 to 1.
 pub fn Survey.daytime(self) -> F64 {
   (@ride.celsius() - @course.morning_celsius)

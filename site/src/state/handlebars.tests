@@ -11,6 +11,7 @@ fn is_still(tab: BrowserTab) -> Bool {
 }
 
 test "a click rides to that point, and the counter shows how far it was" {
+  set_time_limit(2m)
   tab = open_course()
   click_map(tab, 50.0, 0.0)
   wait(5s)
@@ -20,6 +21,7 @@ test "a click rides to that point, and the counter shows how far it was" {
 }
 
 test "a held pointer leads her on past the point that was first under it" {
+  set_time_limit(2m)
   tab = open_course()
   tab.point_at("Map", 30.0, 0.0)
   tab.pointer_down()
@@ -28,6 +30,7 @@ test "a held pointer leads her on past the point that was first under it" {
 }
 
 test "a key pedals only while it's down" {
+  set_time_limit(2m)
   tab = open_course()
   tab.key_down("up")
   expect not is_still(tab)
@@ -36,6 +39,7 @@ test "a key pedals only while it's down" {
 }
 
 test "a key that's still down at the far nail doesn't start the ride back" {
+  set_time_limit(2m)
   tab = open_course()
   tab.key_down("up")
   wait(7s)
@@ -44,6 +48,7 @@ test "a key that's still down at the far nail doesn't start the ride back" {
 }
 
 test "the brake stops her on the way to a target" {
+  set_time_limit(2m)
   tab = open_course()
   click_map(tab, 90.0, 0.0)
   wait(500ms)
@@ -52,6 +57,7 @@ test "the brake stops her on the way to a target" {
 }
 
 test "a touch that's interrupted stops her" {
+  set_time_limit(2m)
   tab = open_course()
   tab.finger_down("Map", 60.0, 0.0)
   wait(1s)

@@ -1,4 +1,5 @@
 // The survey that's under way.
+import widgets/dialog
 import ../rules/bike { Steering }
 import ../rules/courses { Course }
 import ../rules/survey { Survey }
@@ -14,7 +15,18 @@ pub fn begin(course: Course) {
   arrive()
 }
 
+// Stops the bicycle, and asks before some work is thrown away.
+pub fn confirm(question: Str, detail: Str, accept: Str) -> Bool {
+  handlebars.let_go()
+  await dialog.confirm(question, detail: detail, accept: accept, is_destructive: true)
+}
+
 pub fn leave() {
+  if @day.is_under_way()
+      and not await confirm("Leave this course?", "Your readings will be lost.", "Leave") {
+    return
+  }
+
   @is_open = false
   handlebars.let_go()
 }
@@ -27,6 +39,18 @@ pub fn advance(steering: Steering, seconds: F64) -> Bool {
   // A key that's still down at the end of a ride mustn't start the next one.
   if @day.calibration_rides().size != rides or not @day.can_ride() { handlebars.let_go() }
   is_moving
+}
+
+pub fn strike_out(index: Size) { @day.strike_out(index) }
+
+pub fn go_on() {
+  @day.go_on()
+  arrive()
+}
+
+pub fn ride_again() {
+  @day.ride_again()
+  arrive()
 }
 
 // Each stage is somewhere else, so nothing carries over from the controls or the camera.

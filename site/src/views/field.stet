@@ -3,11 +3,12 @@ import icons { Icon }
 import ../map/field_map { FieldMap }
 import ../rules/survey { Stage }
 import ../state/session
+import ./notebook { Notebook }
 
 pub view Field() {
   <div class="field">
     <header>
-      <button class="ghost icon" aria-label="All courses" on.click={session.leave()}>
+      <button class="ghost icon" aria-label="All courses" on.click={await session.leave()}>
         <Icon name={icons.arrow_left}/>
       </button>
       <h1>{session.day.course.title}</h1>
@@ -24,6 +25,7 @@ pub view Field() {
     </header>
     <main>
       <FieldMap/>
+      <Notebook/>
     </main>
   </div>
 }

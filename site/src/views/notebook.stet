@@ -1,0 +1,15 @@
+// The panel beside the map, which has a page for each stage.
+import ../state/session
+import ./calibration_page { CalibrationPage }
+import ./ride_page { RidePage }
+
+pub view Notebook() {
+  // Each new page starts at its top and takes the focus, so that a screen reader reads it out.
+  <section class="notebook" aria-label="Notebook" tabindex="-1" autofocus key={session.day.stage}>
+    match session.day.stage {
+      :morning | :afternoon => <CalibrationPage/>
+      :riding => <RidePage/>
+      :marking | :debrief => <h2>{session.day.stage.title}</h2>
+    }
+  </section>
+}

@@ -1,0 +1,55 @@
+import test_tabs { css, wait }
+import ../steps { calibrate, click_map, number, open_course, reading, ride_harbor, rows }
+
+with test_tabs
+
+test "the sections that are shown add up to what the counter moved" {
+  set_time_limit(5m)
+  tab = open_course()
+  calibrate(tab, "Go to the start")
+  ride_harbor(tab)
+  sections = tab.texts(css(".readings strong")).map(number)
+  whole = reading(tab) - 110_764
+  expect sections.size == 9 and sections.sum() == F64(whole)
+  expect tab.texts(css(".sum strong")) == ["{whole.with_commas()} counts"]
+  expect rows(tab, ".readings")[0].starts_with("1 Customs House 110,764 ")
+
+  tab.click("Go and recalibrate")
+  expect tab.texts(css(".celsius")) == ["23 °C"]
+  expect tab.has_text("Notebook", "It’s 12 degrees warmer")
+    and tab.has_text("Notebook", "was 11,274 counts")
+}
+
+test "the dashboard says how far off the edge is, and when she's over it" {
+  set_time_limit(2m)
+  tab = open_course()
+  calibrate(tab, "Go to the start")
+  expect tab.texts(css(".gap")) == ["0.3 m from the edge"]
+  click_map(tab, 60.0, 268.0)
+  wait(6s)
+  expect tab.texts(css(".gap")) == ["3.5 m from the edge"]
+  click_map(tab, 61.0, 263.0)
+  wait(3s)
+  expect tab.texts(css(".gap")) == ["Off the course!"]
+}
+
+test "starting over asks first, and the keys do nothing while it's asking" {
+  set_time_limit(2m)
+  tab = open_course()
+  calibrate(tab, "Go to the start")
+  start = tab.attribute(css(".mini-map circle"), "cx")
+  tab.key_down("up")
+  wait(1s)
+  tab.click("Start over")
+  tab.key_up("up")
+  stopped = reading(tab)
+  tab.key_down("up")
+  wait(1s)
+  tab.key_up("up")
+  tab.click("Cancel")
+  expect reading(tab) == stopped and tab.attribute(css(".mini-map circle"), "cx") != start
+
+  tab.click("Start over")
+  tab.click("Back to the start")
+  expect tab.attribute(css(".mini-map circle"), "cx") == start
+}
