@@ -1,5 +1,11 @@
 // What part of the map is on the screen. A `size` is that of the map's frame, in pixels.
+import vectors { vec2 }
+import extra/gestures { Motion }
 import ../rules/plan { Point, mix }
+
+const least_scale = 0.4
+const most_scale = 60.0
+const margin_meters = 55.0
 
 // The scale is in pixels to the meter.
 pub data Camera { center: Point, scale: F64 }
@@ -12,6 +18,13 @@ pub fn Camera.view_box(self, size: Point) -> Text {
   extent = size / @scale
   corner = @center - extent / 2.0
   "{corner.x} {corner.y} {extent.x} {extent.y}"
+}
+
+pub fn Camera.moved(self, motion: Motion, size: Point) -> Camera {
+  to = vec2(motion.x, motion.y)
+  from = to - vec2(motion.dx, motion.dy)
+  scale = (@scale * motion.scale).clamp(least_scale, most_scale)
+  Camera { center: @point_under(from, size) - (to - size / 2.0) / scale, scale }
 }
 
 // Eases toward another camera, and lands on it once the difference is too small to see.
@@ -32,4 +45,10 @@ pub fn following(rider: Point, ahead: Point, zoom: F64, size: Point) -> Camera {
   scale = max(min(size.x, size.y) / 125.0, 3.6) * zoom
   reach = size / scale * 0.3
   Camera { center: rider + ((ahead - rider) * 0.55).min(reach).max(-reach), scale }
+}
+
+pub fn fitting(bounds: (Point, Point), size: Point) -> Camera {
+  (low, high) = bounds
+  scales = size / (high - low + margin_meters * 2.0)
+  Camera { center: low.mix(high, 0.5), scale: min(scales.x, scales.y) }
 }

@@ -1,6 +1,8 @@
 // The large map, which is both what the trainee sees and how she steers.
+import icons { Icon }
 import page
 import vectors { vec2 }
+import extra/gestures
 import ../rules/calibration
 import ../rules/street { Street }
 import ../state/handlebars
@@ -10,6 +12,9 @@ import ./dashboard { Dashboard, MiniMap }
 import ./rider { Rider }
 import ./scenery { Scenery }
 import ./signs { BendSign, Checkpoints, CrossLine }
+import ./trail { Trail }
+
+var pointers = gestures.Pointers()
 
 pub view FieldMap() {
   live road = session.day.road
@@ -25,14 +30,17 @@ pub view FieldMap() {
     <svg
       id="map"
       class="land"
+      class.steered={viewport.is_following()}
       viewBox={viewport.view_box}
       role="application"
       aria-label="Map"
       tabindex="0"
       on.pointerdown={press(event)}
-      on.pointermove={handlebars.drag(vec2(event.x, event.y))}
-      on.pointerup={handlebars.lift()}
-      on.pointercancel={handlebars.let_go()}
+      on.pointermove={drag(event)}
+      on.pointerup={lift(event)}
+      on.pointercancel={cancel(event)}
+      on.wheel.prevent={viewport.move(gestures.wheel(event, always_zooms: true))}
+      on.keydown={viewport.move_by_key(event)}
     >
       <Scenery course={@site} daytime={session.day.daytime().round_to(1)}/>
       if session.day.is_calibrating() {
@@ -40,15 +48,50 @@ pub view FieldMap() {
       } else {
         <CourseSigns road={@road}/>
       }
-      <Rider/>
+      if viewport.is_following() { <Rider/> } else { <Trail samples={session.day.ride.trail}/> }
     </svg>
     <Dashboard reading={session.day.ride.counter.reading()}/>
     if session.day.stage == :riding and session.day.can_ride() { <MiniMap road={@road}/> }
+    <ZoomButtons/>
   </div>
 }
 
 fn press(event: PointerEvent) {
-  if event.button == 0 and session.day.can_ride() { handlebars.press(vec2(event.x, event.y)) }
+  if event.button != 0 { return }
+  if session.day.can_ride() {
+    handlebars.press(vec2(event.x, event.y))
+  } else {
+    @pointers.press(event)
+  }
+}
+
+fn drag(event: PointerEvent) {
+  handlebars.drag(vec2(event.x, event.y))
+  if @pointers.move(event) is some(motion) { viewport.move(motion) }
+}
+
+fn lift(event: PointerEvent) {
+  handlebars.lift()
+  @pointers.lift(event)
+}
+
+fn cancel(event: PointerEvent) {
+  handlebars.let_go()
+  @pointers.cancel(event)
+}
+
+view ZoomButtons() {
+  <div class="zoom">
+    if viewport.is_close_up {
+      <button on.click={viewport.show_whole_course()}>"Whole course"</button>
+    }
+    <button class="icon" aria-label="Zoom out" on.click={viewport.zoom(1.0 / 1.5)}>
+      <Icon name={icons.minus}/>
+    </button>
+    <button class="icon" aria-label="Zoom in" on.click={viewport.zoom(1.5)}>
+      <Icon name={icons.plus}/>
+    </button>
+  </div>
 }
 
 view StraightSigns(road: Street) {

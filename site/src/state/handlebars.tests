@@ -64,3 +64,13 @@ test "a touch that's interrupted stops her" {
   tab.cancel_touch()
   expect is_still(tab) and reading(tab) > 104_000
 }
+
+test "a click still lands where it's aimed after zooming in" {
+  set_time_limit(2m)
+  tab = open_course()
+  tab.click("Zoom in")
+  wait(3s)
+  click_map(tab, 50.0, 0.0)
+  wait(5s)
+  expect 104_562 <= reading(tab) <= 104_563
+}

@@ -1,5 +1,6 @@
 // The map's camera, which glides toward whatever should be in view.
 import vectors { vec2 }
+import extra/gestures { Motion }
 import ../map/camera { Camera }
 import ../rules/plan { Point }
 import ./frames { each_frame }
@@ -7,18 +8,31 @@ import ./session
 
 const look_ahead_meters = 65.0
 
+// What's shown when she isn't riding. A close-up has its width in meters.
+type Subject = whole_course | close_up(Point, F64) | chosen(Camera)
+
 var size: Point = vec2(880.0, 740.0)
 var shown = Camera { center: vec2(0.0, 0.0), scale: 1.0 }
+var subject = Subject.whole_course
+var riding_zoom = 1.0
 
-live goal = following_bike()
+live goal: Camera = match @subject {
+  _ if is_following() => following_bike()
+  :whole_course => camera.fitting(session.day.road.bounds(), @size)
+  :close_up(center, meters) => Camera { center, scale: min(@size.x, @size.y) / meters }
+  :chosen(chosen) => chosen
+}
 
 pub live view_box = @shown.view_box(@size)
 pub live meters_per_pixel = 1.0 / @shown.scale
+pub live is_close_up = not is_following() and @subject != :whole_course
+
+pub fn is_following() -> Bool { not session.day.ride.is_finished }
 
 fn following_bike() -> Camera {
   bike = session.day.ride.bike
   ahead = session.day.road.center_ahead(bike.place.progress, look_ahead_meters)
-  camera.following(bike.position, ahead, 1.0, @size)
+  camera.following(bike.position, ahead, @riding_zoom, @size)
 }
 
 pub fn point_under(pixel: Point) -> Point { @shown.point_under(pixel, @size) }
@@ -29,10 +43,35 @@ pub fn resize(width: F64, height: F64) {
   @shown = @goal
 }
 
-pub fn reset() { @shown = @goal }
+pub fn reset() {
+  show_whole_course()
+  @shown = @goal
+}
+
+pub fn show_whole_course() { @subject = :whole_course }
+pub fn look_at(point: Point, meters: F64) { @subject = :close_up(point, meters) }
+
+// While she rides, the map can be zoomed but stays with the bicycle.
+pub fn move(motion: Motion) {
+  if is_following() {
+    @riding_zoom = (@riding_zoom * motion.scale).clamp(0.5, 3.0)
+  } else {
+    @shown = @shown.moved(motion, @size)
+    @subject = :chosen(@shown)
+  }
+}
+
+pub fn zoom(scale: F64) { move(Motion { x: @size.x / 2.0, y: @size.y / 2.0, scale }) }
+
+pub fn move_by_key(event: KeyEvent) {
+  if not is_following() and gestures.key(event, @size.x, @size.y) is some(motion) { move(motion) }
+}
 
 task glide {
   run while @shown != @goal
 
-  await each_frame(seconds => { @shown = @shown.toward(@goal, seconds) })
+  is_instant = Window.matches_media("(prefers-reduced-motion: reduce)")
+  await each_frame(seconds => {
+    @shown = if is_instant { @goal } else { @shown.toward(@goal, seconds) }
+  })
 }

@@ -1,0 +1,16 @@
+const size = vec2(800.0, 600.0)
+
+test "the point under a gesture stays under it" {
+  before = Camera { center: vec2(100.0, 50.0), scale: 4.0 }
+  after = before.moved(
+    Motion { x: 630.0, y: 90.0, dx: 30.0, dy: -10.0, scale: each(0.0, 1.0, 2.0, 1000.0) },
+    size,
+  )
+  expect before.point_under(vec2(600.0, 100.0), size) == vec2(150.0, 0.0)
+  expect (after.point_under(vec2(630.0, 90.0), size) - vec2(150.0, 0.0)).length() < 1e-9
+}
+
+test "a fitted box has a margin on its tighter side" {
+  fitted = fitting((vec2(0.0, 0.0), vec2(290.0, 100.0)), size)
+  expect fitted == Camera { center: vec2(145.0, 50.0), scale: 2.0 }
+}
