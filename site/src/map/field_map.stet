@@ -6,9 +6,11 @@ import extra/gestures
 import ../rules/calibration
 import ../rules/street { Street }
 import ../state/handlebars
+import ../state/placing
 import ../state/session
 import ../state/viewport
 import ./dashboard { Dashboard, MiniMap }
+import ./nails { Nails }
 import ./rider { Rider }
 import ./scenery { Scenery }
 import ./signs { BendSign, Checkpoints, CrossLine }
@@ -49,11 +51,19 @@ pub view FieldMap() {
         <CourseSigns road={@road}/>
       }
       if viewport.is_following() { <Rider/> } else { <Trail samples={session.day.ride.trail}/> }
+      <Nails/>
     </svg>
-    <Dashboard reading={session.day.ride.counter.reading()}/>
+    if reading() is some(shown) { <Dashboard reading={shown}/> }
     if session.day.stage == :riding and session.day.can_ride() { <MiniMap road={@road}/> }
     <ZoomButtons/>
   </div>
+}
+
+// While a marker is being placed, the counter shows what it read at that point of the ride.
+fn reading() -> Int? {
+  ride = session.day.ride
+  if session.day.stage is not (:marking | :debrief) { return ride.counter.reading() }
+  if placing.point is none { none } else { ride.logbook.first() + (try placing.counts) }
 }
 
 fn press(event: PointerEvent) {
@@ -72,7 +82,10 @@ fn drag(event: PointerEvent) {
 
 fn lift(event: PointerEvent) {
   handlebars.lift()
-  @pointers.lift(event)
+  is_tap = @pointers.lift(event)
+  if is_tap {
+    placing.move_near(viewport.point_under(vec2(event.x, event.y)))
+  }
 }
 
 fn cancel(event: PointerEvent) {

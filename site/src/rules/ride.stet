@@ -156,3 +156,10 @@ pub fn Ride.at_count(self, counts: Int) -> Sample {
     ticks,
   }
 }
+
+// The counts from the start where the ride came nearest to a point, if it came within reach.
+pub fn Ride.count_near(self, point: Point, reach: F64) -> Int? {
+  near = @trail.filter(sample => (sample.point - point).length() <= reach)
+  nearest = try near.min_by(sample => street.to_millimeters((sample.point - point).length()))
+  nearest.ticks / counter.ticks_per_count - @logbook.first()
+}

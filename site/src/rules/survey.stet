@@ -189,8 +189,8 @@ pub fn Survey.place_marker(edit self, counts: Int) {
   if @stage == :marking and @refusal(counts) is none { @nails.push(Nail { meters, counts }) }
 }
 
-pub fn Survey.pull_up_marker(edit self) -> Nail? {
-  if @stage == :marking { @nails.pop() } else { none }
+pub fn Survey.pull_up_marker(edit self) {
+  if @stage == :marking { _ = @nails.pop() }
 }
 
 pub fn Survey.report(self) -> Report? {

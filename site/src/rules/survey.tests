@@ -69,7 +69,7 @@ test "no order of steps breaks the day" (stage: Stage, steps: List<Step>) {
       :go_on => survey.go_on()
       :strike(index) => survey.strike_out(index)
       :place(counts) => survey.place_marker(counts)
-      :pull_up => _ = survey.pull_up_marker()
+      :pull_up => survey.pull_up_marker()
       :ride_again => survey.ride_again()
     }
   }

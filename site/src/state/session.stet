@@ -1,9 +1,11 @@
 // The survey that's under way.
 import widgets/dialog
 import ../rules/bike { Steering }
+import ../rules/calibration { Method }
 import ../rules/courses { Course }
 import ../rules/survey { Survey }
 import ./handlebars
+import ./placing
 import ./viewport
 
 pub var day = Survey(:harbor)
@@ -42,6 +44,9 @@ pub fn advance(steering: Steering, seconds: F64) -> Bool {
 }
 
 pub fn strike_out(index: Size) { @day.strike_out(index) }
+pub fn choose(method: Method) { @day.choose(method) }
+pub fn place_marker(counts: Int) { @day.place_marker(counts) }
+pub fn pull_up_marker() { @day.pull_up_marker() }
 
 pub fn go_on() {
   @day.go_on()
@@ -56,5 +61,6 @@ pub fn ride_again() {
 // Each stage is somewhere else, so nothing carries over from the controls or the camera.
 fn arrive() {
   handlebars.let_go()
+  placing.type_extra("0")
   viewport.reset()
 }

@@ -1,6 +1,7 @@
 // The panel beside the map, which has a page for each stage.
 import ../state/session
 import ./calibration_page { CalibrationPage }
+import ./marking_page { MarkingPage }
 import ./ride_page { RidePage }
 
 pub view Notebook() {
@@ -9,7 +10,8 @@ pub view Notebook() {
     match session.day.stage {
       :morning | :afternoon => <CalibrationPage/>
       :riding => <RidePage/>
-      :marking | :debrief => <h2>{session.day.stage.title}</h2>
+      :marking => <MarkingPage/>
+      :debrief => <h2>{session.day.stage.title}</h2>
     }
   </section>
 }

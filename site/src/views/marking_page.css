@@ -1,0 +1,15 @@
+fieldset { display: grid; grid-template-columns: repeat(3, 1fr); gap: 0.4rem; margin: 0; padding: 0; border: 0 }
+legend { margin-bottom: 0.4rem; padding: 0; font-weight: 400 }
+fieldset label { padding: 0.4rem 0.5rem; border: 1px solid var(--border); border-radius: 0.6rem; background: var(--card) }
+fieldset label:has(:checked) { border-color: var(--primary) }
+fieldset strong { display: block; font-size: 1.05rem }
+
+form { display: grid; gap: 0.7rem; margin: 0 }
+form > button { width: 100% }
+
+.extra { display: flex; gap: 0.3rem; align-items: end }
+.extra label { flex: 1; min-width: 5.5rem }
+.extra button { padding-inline: 0.55rem }
+
+ul.nails { display: flex; flex-wrap: wrap; gap: 0.35rem; padding: 0 }
+.nails li { margin: 0 }

@@ -1,0 +1,121 @@
+// The notebook's page for choosing a constant, and placing the markers and the finish.
+import ../rules/calibration { Basis, Method, millimeters_for }
+import ../rules/report { Constants }
+import ../rules/survey { constant_of }
+import ../state/placing
+import ../state/session
+import ./figures { marker_name }
+
+pub view MarkingPage() {
+  constants = session.day.constants() else return
+
+  <h2>"Nail down the course"</h2>
+  <MethodChoice/>
+  if session.day.next_marker() is some(distance) {
+    <NextMarker distance={distance} constants={constants}/>
+  } else {
+    <p>"Every nail is in. Once the line is pulled, there’s no moving them."</p>
+  }
+  <ul class="nails" aria-label="Nails so far">
+    for nail in session.day.nails key nail.meters {
+      <li class="badge">
+        "{marker_name(nail.meters, session.day.course.meters)} at {nail.counts.with_commas()}"
+      </li>
+    }
+  </ul>
+  <footer>
+    <button disabled={session.day.nails.is_empty()} on.click={session.pull_up_marker()}>
+      "Undo a nail"
+    </button>
+    <button
+      class.primary={session.day.can_go_on()}
+      disabled={not session.day.can_go_on()}
+      on.click={session.go_on()}
+    >
+      "Pull the line taut"
+    </button>
+  </footer>
+}
+
+view MethodChoice() {
+  method = session.day.method
+  morning = constant_of(session.day.morning) else return
+  afternoon = constant_of(session.day.afternoon) else return
+
+  <fieldset>
+    <legend>"Counts per km. A larger constant makes a longer course."</legend>
+    for basis in Basis.all {
+      <label>
+        <input
+          type="radio"
+          name="basis"
+          aria-label={basis.label}
+          checked={basis == method.basis}
+          on.change={session.choose(Method { ..method, basis })}
+        />
+        <span>
+          {basis.label} " " <strong>{basis.constant(morning, afternoon).with_commas()}</strong>
+        </span>
+      </label>
+    }
+  </fieldset>
+  <label>
+    <input
+      type="checkbox"
+      checked={method.has_safety_factor}
+      on.change={session.choose(Method { ..method, has_safety_factor: checked })}
+    />
+    "Add the 0.1% safety factor"
+  </label>
+}
+
+view NextMarker(distance: Int, constants: Constants) {
+  due = session.day.counts_due() else return
+  name = if distance == session.day.course.meters {
+    "finish"
+  } else {
+    "{distance.with_commas()} m marker"
+  }
+
+  <p class="sum">
+    <span>
+      "{distance.with_commas()} m at {constants.working.with_commas()} per km, rounded up:"
+    </span>
+    <strong>"{due.with_commas()} counts from the start"</strong>
+  </p>
+  <form on.submit={if placing.counts is some(counts) { session.place_marker(counts) }}>
+    <ExtraCounts constant={constants.plain}/>
+    <p role="status" class.danger={problem() is not none}>{problem() else position(constants)}</p>
+    <button class="primary" disabled={problem() is not none}>"Nail the {name}"</button>
+  </form>
+}
+
+view ExtraCounts(constant: Int) {
+  <p class="muted">
+    "Rode wide? Add about {constant / 1000} counts for each meter you think you’ve wasted so far, or click your trail on the map."
+  </p>
+  <div class="extra">
+    <label>
+      "Extra counts"
+      <input autocomplete="off" value={placing.typed_extra} on.input={placing.type_extra(value)}/>
+    </label>
+    for by in [-10, -1, 1, 10, 100] {
+      <button type="button" on.click={placing.nudge(by)}>
+        if by < 0 { "−{-by}" } else { "+{by}" }
+      </button>
+    }
+  </div>
+}
+
+fn problem() -> Text? {
+  counts = placing.counts else return "Enter a whole number of up to five digits, or 0."
+  match try session.day.refusal(counts) {
+    :not_past_previous => "A nail has to go past the start, and past the nail before it."
+    :beyond_ride => "Your ride ended at {session.day.ride.counts().with_commas()} counts."
+  }
+}
+
+fn position(constants: Constants) -> Text {
+  counts = placing.counts else return ""
+  "That’s {counts.with_commas()} counts, or {figures.meters(millimeters_for(counts, constants.plain) / 10)} m by your wheel."
+}

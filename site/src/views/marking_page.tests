@@ -1,0 +1,79 @@
+import test_tabs { BrowserTab, css }
+import ../steps { calibrate, click_map, number, open_course, reading, ride_harbor }
+
+with test_tabs
+
+// Getting this far takes a whole ride, so the checks share one.
+test "marking the course" {
+  set_time_limit(5m)
+  tab = open_course()
+  calibrate(tab, "Go to the start")
+  ride_harbor(tab)
+  tab.click("Go and recalibrate")
+  calibrate(tab, "Mark the course")
+
+  the_method_sets_the_counts(tab)
+  bad_counts_are_refused(tab)
+  a_click_moves_the_pin_and_a_drag_does_not(tab)
+  nails_go_in_and_come_out(tab)
+}
+
+fn status(tab: BrowserTab) -> Text { tab.texts(css("form [role=status]")).join("") }
+
+fn the_method_sets_the_counts(tab: BrowserTab) {
+  expect tab.texts(css("fieldset label"))
+    == ["Morning 11,274", "Average 11,266", "Afternoon 11,257"]
+  expect tab.texts(css(".sum > *"))
+    == ["250 m at 11,278 per km, rounded up:", "2,820 counts from the start"]
+  expect status(tab) == "That’s 2,820 counts, or 250.31 m by your wheel."
+  expect reading(tab) == 110_764 + 2820
+
+  tab.click("Afternoon")
+  tab.click("Add the 0.1% safety factor")
+  expect tab.texts(css(".sum > *"))
+    == ["250 m at 11,257 per km, rounded up:", "2,815 counts from the start"]
+}
+
+fn bad_counts_are_refused(tab: BrowserTab) {
+  for (typed, words) in [
+    ("", "Enter a whole"), ("1.5", "Enter a whole"), ("123456", "Enter a whole"),
+    ("-2815", "A nail has to"), ("20000", "Your ride ended"),
+  ] {
+    tab.type("Extra counts", typed)
+    tab.press("enter")
+    expect status(tab).starts_with(words) and tab.is_disabled("Nail the 250 m marker")
+  }
+
+  expect tab.count(css(".badge")) == 0 and tab.count(css(".pin")) == 0
+}
+
+fn a_click_moves_the_pin_and_a_drag_does_not(tab: BrowserTab) {
+  // This is 105 + 45 m along the ride, which is 1,691 counts.
+  click_map(tab, 115.0, 225.0)
+  extra = tab.value("Extra counts")
+  expect number(extra).is_near(1691.0 - 2815.0, 12.0)
+
+  before = tab.attribute("Map", "viewBox")
+  tab.point_at("Map", 150.0, 35.0)
+  tab.pointer_down()
+  tab.point_at("Map", 110.0, 35.0)
+  tab.pointer_up()
+  expect tab.value("Extra counts") == extra and tab.attribute("Map", "viewBox") != before
+}
+
+fn nails_go_in_and_come_out(tab: BrowserTab) {
+  tab.type("Extra counts", "0")
+  tab.click("+10")
+  tab.click("Nail the 250 m marker")
+  tab.click("−1")
+  for name in ["500 m marker", "750 m marker"] { tab.click("Nail the {name}") }
+  expect tab.is_disabled("Pull the line taut")
+  tab.click("Nail the finish")
+  expect tab.texts(css(".badge"))
+    == ["250 m at 2,825", "500 m at 5,638", "750 m at 8,452", "Finish at 11,266"]
+  expect tab.texts(css(".nails .sign")) == ["250 m", "500 m", "750 m", "Finish"]
+  expect tab.is_enabled("Pull the line taut")
+
+  tab.click("Undo a nail")
+  expect tab.is_visible("Nail the finish") and tab.is_disabled("Pull the line taut")
+}
