@@ -93,3 +93,6 @@ h1, h2, h3, p { margin: 0 }
   color: var(--muted-foreground);
   text-align: center;
 }
+
+.lost { color: var(--lost) }
+.gained { color: var(--gained) }

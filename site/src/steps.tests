@@ -1,6 +1,8 @@
 // Steps and questions that the page tests share.
 import test_tabs { BrowserTab, css, open_tab, wait }
 import ./rules/courses { Course }
+import ./rules/street { Street }
+import ./rules/taut_line { TautLine }
 
 pub fn open_course(title: Str = "Harbor Kilometer") -> BrowserTab {
   tab = open_tab("/")
@@ -52,4 +54,33 @@ pub fn ride_harbor(tab: BrowserTab) {
 
     from = to
   }
+}
+
+// Clicks just where the shortest line goes: at three points of each bend, and along the straights.
+pub fn ride_harbor_tightly(tab: BrowserTab) {
+  road = Street(Course.harbor.plan())
+  points = TautLine(road, road.end()).points()
+  var from = points[0]
+  for i, point in points {
+    meters = (point - from).length()
+    is_on_bend = road.bends.any(bend => [bend.first, bend.apex(), bend.last].has(i))
+    if is_on_bend or meters > 55.0 or i == points.size - 1 {
+      click_map(tab, point.x, point.y)
+      wait(if meters < 10.0 { 1500ms } else { 4s })
+      from = point
+    }
+  }
+}
+
+// Goes from the end of the harbor's ride to its debrief.
+pub fn finish_the_day(tab: BrowserTab, extra: Int = 0) {
+  tab.click("Go and recalibrate")
+  calibrate(tab, "Mark the course")
+  tab.type("Extra counts", "{extra}")
+  for name in ["250 m marker", "500 m marker", "750 m marker", "finish"] {
+    tab.click("Nail the {name}")
+  }
+
+  tab.click("Pull the line taut")
+  wait(4s)
 }

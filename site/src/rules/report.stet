@@ -68,7 +68,7 @@ pub fn Report.new(road: Street, ride: Ride, nails: [Nail], constants: Constants)
     placing: placed - planned,
     tire: whole.ridden - placed,
     bends: split(whole, checkpoints_before(finish, road, ride, line)),
-    markers: nails.map(marker => check(marker, road, ride)),
+    markers: nails.map(marker => check(marker, road, ride, line, finish)),
     line,
   }
 }
@@ -120,7 +120,15 @@ fn Lengths.since(self, before: Lengths) -> Lengths {
   }
 }
 
-fn check(nail: Nail, road: Street, ride: Ride) -> MarkerCheck {
-  line = TautLine(road, ride.at_count(nail.counts).place.progress)
-  MarkerCheck { meters: nail.meters, actual: centimeters(line.millimeters()) }
+// A marker is measured along the race's line. One that isn't before the finish, as can happen if
+// she doubled back, needs a line of its own.
+fn check(nail: Nail, road: Street, ride: Ride, line: TautLine, finish: Sample) -> MarkerCheck {
+  progress = ride.at_count(nail.counts).place.progress
+  millimeters = if progress < finish.place.progress {
+    line.millimeters_at(road, progress)
+  } else {
+    TautLine(road, progress).millimeters()
+  }
+
+  MarkerCheck { meters: nail.meters, actual: centimeters(millimeters) }
 }

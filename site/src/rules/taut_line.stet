@@ -47,3 +47,13 @@ pub fn TautLine.millimeters_to(self, slice: Size) -> Int {
 }
 
 pub fn TautLine.millimeters(self) -> Int { @millimeters_to(@spots.size - 1) }
+
+// The length as far as a progress that's before the finish.
+pub fn TautLine.millimeters_at(self, road: Street, progress: F64) -> Int {
+  (cell, slice) = (road.station_at(progress).cell, road.slice_at(progress))
+  from = in_meters(@spots[cell])
+  heading = (in_meters(@spots[cell + 1]) - from).normalize() else slice.forward()
+  meters = (slice.center - from).dot(slice.forward()) / heading.dot(slice.forward())
+  @millimeters_to(cell)
+    + (meters * 1000.0).to_int_clamped(0, @millimeters_to(cell + 1) - @millimeters_to(cell))
+}

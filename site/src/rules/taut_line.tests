@@ -21,6 +21,16 @@ test "the line crosses the road on a diagonal between opposite bends" {
   expect TautLine(zigzag(), zigzag().end()).millimeters() / 10 == 27_632
 }
 
+test "the middle of a symmetrical street is halfway along its line" {
+  line = TautLine(zigzag(), zigzag().end())
+  middle = zigzag().end() / 2.0
+  halfway = line.millimeters_at(zigzag(), middle)
+  expect halfway / 10 == 13_816
+
+  // Half a slice on is 2.5 m of road, and 2.519 m of the diagonal.
+  expect line.millimeters_at(zigzag(), middle + 0.5) - halfway == 2519
+}
+
 test "a finish on the start line makes a line of no length" {
   expect TautLine(elbow(), 0.0).millimeters() == 0
 }

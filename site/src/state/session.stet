@@ -11,6 +11,8 @@ import ./viewport
 pub var day = Survey(:harbor)
 pub var is_open = false
 
+pub live report = @day.report()
+
 pub fn begin(course: Course) {
   @day = Survey(course)
   @is_open = true

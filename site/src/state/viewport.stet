@@ -8,8 +8,11 @@ import ./session
 
 const look_ahead_meters = 65.0
 
-// What's shown when she isn't riding. A close-up has its width in meters.
-type Subject = whole_course | close_up(Point, F64) | chosen(Camera)
+// A close-up of a bend shows this much on each side of it.
+const approach_meters = 32.0
+
+// What's shown when she isn't riding.
+type Subject = whole_course | bend(Size) | chosen(Camera)
 
 var size: Point = vec2(880.0, 740.0)
 var shown = Camera { center: vec2(0.0, 0.0), scale: 1.0 }
@@ -19,7 +22,7 @@ var riding_zoom = 1.0
 live goal: Camera = match @subject {
   _ if is_following() => following_bike()
   :whole_course => camera.fitting(session.day.road.bounds(), @size)
-  :close_up(center, meters) => Camera { center, scale: min(@size.x, @size.y) / meters }
+  :bend(index) => close_up(index)
   :chosen(chosen) => chosen
 }
 
@@ -33,6 +36,12 @@ fn following_bike() -> Camera {
   bike = session.day.ride.bike
   ahead = session.day.road.center_ahead(bike.place.progress, look_ahead_meters)
   camera.following(bike.position, ahead, @riding_zoom, @size)
+}
+
+fn close_up(index: Size) -> Camera {
+  (slices, bend) = (session.day.road.slices, session.day.road.bends[index])
+  meters = (slices[bend.last].center - slices[bend.first].center).length() + approach_meters * 2.0
+  Camera { center: slices[bend.apex()].center, scale: min(@size.x, @size.y) / meters }
 }
 
 pub fn point_under(pixel: Point) -> Point { @shown.point_under(pixel, @size) }
@@ -49,7 +58,7 @@ pub fn reset() {
 }
 
 pub fn show_whole_course() { @subject = :whole_course }
-pub fn look_at(point: Point, meters: F64) { @subject = :close_up(point, meters) }
+pub fn look_at_bend(index: Size) { @subject = :bend(index) }
 
 // While she rides, the map can be zoomed but stays with the bicycle.
 pub fn move(motion: Motion) {

@@ -1,6 +1,7 @@
 // The panel beside the map, which has a page for each stage.
 import ../state/session
 import ./calibration_page { CalibrationPage }
+import ./debrief_page { DebriefPage }
 import ./marking_page { MarkingPage }
 import ./ride_page { RidePage }
 
@@ -11,7 +12,7 @@ pub view Notebook() {
       :morning | :afternoon => <CalibrationPage/>
       :riding => <RidePage/>
       :marking => <MarkingPage/>
-      :debrief => <h2>{session.day.stage.title}</h2>
+      :debrief => if session.report is some(report) { <DebriefPage report={report}/> }
     }
   </section>
 }

@@ -1,0 +1,45 @@
+// The meters that the course gained or lost at each bend. Choosing a row shows that bend close up.
+import fields
+import extra/data_table
+import ../rules/plan { Bend }
+import ../rules/report { Lengths }
+import ../state/viewport
+import ./figures { meters, signed_meters }
+
+data Row { index: Size, name: Text, ridden: Int, line: Int, gain: Int }
+Row is fields.Fields
+
+pub view BendsTable(bends: List<Bend>, lengths: List<Lengths>) {
+  live columns = [
+    data_table.column("index", "Bend"),
+    data_table.column("ridden", "Ride, m", sortable: false, numeric: true),
+    data_table.column("line", "Line, m", sortable: false, numeric: true),
+    data_table.column("gain", "Course, m", numeric: true),
+  ]
+  live table = data_table.table(rows(bends, lengths), row => row.name, @columns)
+
+  <data_table.Table table={@table} label="Bends" cards={false} class="bends">
+    view cell(row, field) {
+      match field {
+        "index" => <button class="link" on.click={viewport.look_at_bend(row.index)}>
+          {row.name}
+        </button>
+        "ridden" => "{meters(row.ridden)}"
+        "line" => "{meters(row.line)}"
+        else => <strong class.lost={row.gain < 0} class.gained={row.gain > 0}>
+          {signed_meters(row.gain)}
+        </strong>
+      }
+    }
+  </data_table.Table>
+}
+
+fn rows(bends: [Bend], lengths: [Lengths]) -> List<Row> {
+  List.filled_by(lengths.size, index => Row {
+    index,
+    name: "{index + 1} {bends[index].name}",
+    ridden: lengths[index].ridden,
+    line: lengths[index].line,
+    gain: report.gain(lengths[index]),
+  })
+}

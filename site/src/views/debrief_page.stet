@@ -1,0 +1,69 @@
+// The notebook's last page, with the verdict and the reasons for it.
+import ../rules/report { Report, gain }
+import ../rules/verdict { Verdict }
+import ../state/session
+import ./advice { advice }
+import ./bends_table { BendsTable }
+import ./figures { marker_name, meters, signed_meters }
+
+pub view DebriefPage(report: Report) {
+  bends = session.day.road.bends
+
+  <Certificate report={report}/>
+  <ul class="advice">
+    for line in advice(report, bends) { <li>{line}</li> }
+  </ul>
+  <h3>"Bend by bend"</h3>
+  <BendsTable bends={bends} lengths={report.bends}/>
+  <h3>"Where every meter went"</h3>
+  <Ledger report={report}/>
+  <h3>"Your nails, measured along the line"</h3>
+  <dl class="markers">
+    for marker in report.markers key marker.meters {
+      <Line
+        words={marker_name(marker.meters, report.advertised_meters)}
+        figure={meters(marker.actual)}
+      />
+    }
+  </dl>
+  <footer>
+    <button on.click={await session.leave()}>"Choose a course"</button>
+    <button class="primary" on.click={session.ride_again()}>"Ride it again"</button>
+  </footer>
+}
+
+table headline(verdict: Verdict) -> Str {
+  :short    => "Failed: a short course"
+  :spot_on  => "Certified: spot on"
+  :safe     => "Certified: safely long"
+  :generous => "Certified, but very long"
+}
+
+view Certificate(report: Report) {
+  is_short = report.verdict == :short
+
+  <div class="certificate" class.short={is_short}>
+    <h2>{headline(report.verdict)}</h2>
+    <p class="length">"{meters(report.length)} m"</p>
+    <p>
+      "The shortest legal line is {meters(report.margin().abs())} m "
+      if is_short { "under" } else { "over" }
+      " the advertised {report.advertised_meters.with_commas()} m."
+    </p>
+  </div>
+}
+
+view Ledger(report: Report) {
+  <dl class="ledger">
+    <Line words="Advertised" figure={meters(report.advertised_meters * 100)}/>
+    <Line words="Safety factor and rounding" figure={signed_meters(report.safety)}/>
+    <Line words="Where you put the finish" figure={signed_meters(report.placing)}/>
+    <Line words="The tire against your constant" figure={signed_meters(report.tire)}/>
+    <Line words="All the bends" figure={signed_meters(report.bends.sum(gain))}/>
+    <Line words="The taut line" figure={meters(report.length)}/>
+  </dl>
+}
+
+view Line(words: Str, figure: Str) {
+  <div><dt>{words}</dt><dd>"{figure} m"</dd></div>
+}

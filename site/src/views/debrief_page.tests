@@ -1,0 +1,55 @@
+import test_tabs { BrowserTab, css, wait }
+import ../steps { calibrate, finish_the_day, number, open_course, ride_harbor, ride_harbor_tightly }
+
+with test_tabs
+
+fn figures(tab: BrowserTab, selector: Str) -> List<F64> { tab.texts(css(selector)).map(number) }
+
+test "a ride from corner to corner fails, though its wheel measured the full distance" {
+  set_time_limit(5m)
+  tab = open_course()
+  calibrate(tab, "Go to the start")
+  ride_harbor(tab)
+  finish_the_day(tab, extra: 100)
+
+  expect tab.texts(css(".certificate h2")) == ["Failed: a short course"]
+
+  // At 11,266 counts to the kilometer, the 11,278 that were due are 1,001.06 m, and 100 more 8.88
+  // m.
+  expect figures(tab, ".ledger dd")[..3] == [1000.0, 1.06, 8.88]
+
+  // The first section is 105 + 42.7 m from corner to corner. The line runs 94 m, makes a quarter
+  // turn of radius 5.8 m, and runs 31.7 m.
+  expect figures(tab, ".bends strong")[0].is_near(-12.89, 0.3)
+  the_figures_agree(tab)
+
+  tab.click("Ride it again")
+  expect tab.texts(css("[aria-current]")) == ["Ride"] and tab.count(css(".nails .sign")) == 0
+}
+
+test "a careful ride is certified with no extra counts" {
+  set_time_limit(5m)
+  tab = open_course()
+  calibrate(tab, "Go to the start")
+  ride_harbor_tightly(tab)
+  finish_the_day(tab, extra: 0)
+
+  expect tab.texts(css(".certificate h2")) == ["Certified: spot on"]
+  expect figures(tab, ".markers dd").map(F64.floor) == [250.0, 500.0, 750.0, 1000.0]
+  the_figures_agree(tab)
+}
+
+fn the_figures_agree(tab: BrowserTab) {
+  (ledger, length) = (figures(tab, ".ledger dd"), figures(tab, ".length")[0])
+  expect ledger[5] == length and ledger[..5].sum().is_near(length, 1e-6)
+  expect figures(tab, ".markers dd")[3] == length
+  side = if length < 1000.0 { "under" } else { "over" }
+  expect tab.has_text(css(".certificate"), "is {(length - 1000.0).abs().to_fixed(2)} m {side} ")
+
+  (ridden, line) = (figures(tab, ".bends td:nth-child(2)"), figures(tab, ".bends td:nth-child(3)"))
+  gains = figures(tab, ".bends strong")
+  expect gains.size == 9
+    and gains.sum().is_near(ledger[4], 1e-6)
+    and line.sum().is_near(length, 1e-6)
+  for i, gained in gains { expect gained.is_near(line[i] - ridden[i], 1e-6) }
+}
