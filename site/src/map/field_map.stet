@@ -11,6 +11,7 @@ import ../state/session
 import ../state/viewport
 import ./dashboard { Dashboard, MiniMap }
 import ./nails { Nails }
+import ./pulled_line { Legend, PulledLine }
 import ./rider { Rider }
 import ./scenery { Scenery }
 import ./signs { BendSign, Checkpoints, CrossLine }
@@ -52,9 +53,13 @@ pub view FieldMap() {
       }
       if viewport.is_following() { <Rider/> } else { <Trail samples={session.day.ride.trail}/> }
       <Nails/>
+      if session.report is some(report) {
+        <PulledLine report={report} road={@road} ride={session.day.ride}/>
+      }
     </svg>
     if reading() is some(shown) { <Dashboard reading={shown}/> }
     if session.day.stage == :riding and session.day.can_ride() { <MiniMap road={@road}/> }
+    if session.report is some(report) { <Legend report={report}/> }
     <ZoomButtons/>
   </div>
 }

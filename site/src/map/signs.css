@@ -6,7 +6,8 @@ path { fill: none; stroke: #fff }
 .sign rect { fill: var(--sign); stroke: #fff; stroke-width: 1.5 }
 .sign text { fill: #fff; font-size: 13px; font-weight: 700; text-anchor: middle }
 .sign-plain { --sign: #fffdf6 }
-.sign-plain text { fill: var(--ink) }
+.sign-line { --sign: var(--line) }
+:is(.sign-plain, .sign-line) text { fill: var(--ink) }
 .sign-dark { --sign: var(--ink) }
 .sign-accent { --sign: #28549c }
 .sign-lost { --sign: #b92c22 }

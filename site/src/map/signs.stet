@@ -4,7 +4,7 @@ import ../rules/street { Street }
 import ../state/viewport
 import ./paths
 
-pub type Tone = plain | dark | accent | lost | gained
+pub type Tone = plain | dark | accent | line | lost | gained
 
 // A label that keeps its size at any zoom. It stands clear of its point, in the direction `away`.
 pub view Sign(at: Point, away: Point, words: Str, tone: Tone = :plain) {

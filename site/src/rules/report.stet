@@ -19,6 +19,7 @@ pub data MarkerCheck { meters: Int, actual: Int }
 
 pub type Report {
   pub readonly line: TautLine,
+  pub readonly finish: Sample,
   pub readonly advertised_meters: Int,
   pub readonly verdict: Verdict,
   pub readonly length: Int,
@@ -70,6 +71,7 @@ pub fn Report.new(road: Street, ride: Ride, nails: [Nail], constants: Constants)
     bends: split(whole, checkpoints_before(finish, road, ride, line)),
     markers: nails.map(marker => check(marker, road, ride, line, finish)),
     line,
+    finish,
   }
 }
 

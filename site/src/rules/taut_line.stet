@@ -57,3 +57,12 @@ pub fn TautLine.millimeters_at(self, road: Street, progress: F64) -> Int {
   @millimeters_to(cell)
     + (meters * 1000.0).to_int_clamped(0, @millimeters_to(cell + 1) - @millimeters_to(cell))
 }
+
+// The earliest finish whose line is at least this long, or else the end of the street.
+pub fn progress_for(road: Street, meters: Int) -> F64 {
+  shares = (road.slices.size - 1) * roadway.whole
+  enough = shares.partition_point(
+    share => TautLine(road, F64(share) / F64(roadway.whole)).millimeters() < meters * 1000
+  )
+  F64(enough) / F64(roadway.whole)
+}

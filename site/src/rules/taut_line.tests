@@ -31,6 +31,11 @@ test "the middle of a symmetrical street is halfway along its line" {
   expect line.millimeters_at(zigzag(), middle + 0.5) - halfway == 2519
 }
 
+test "the true finish is where the line reaches its distance" {
+  // The line leaves the bend at y = 10, after 97.85 m.
+  expect elbow().slice_at(progress_for(elbow(), 150)).center.y.is_near(62.149, 0.002)
+}
+
 test "a finish on the start line makes a line of no length" {
   expect TautLine(elbow(), 0.0).millimeters() == 0
 }

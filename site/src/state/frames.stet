@@ -8,3 +8,5 @@ pub fn each_frame(step: fn(F64)) {
     last = now
   }
 }
+
+pub fn prefers_stillness() -> Bool { Window.matches_media("(prefers-reduced-motion: reduce)") }

@@ -3,7 +3,7 @@ import vectors { vec2 }
 import extra/gestures { Motion }
 import ../map/camera { Camera }
 import ../rules/plan { Point }
-import ./frames { each_frame }
+import ./frames { each_frame, prefers_stillness }
 import ./session
 
 const look_ahead_meters = 65.0
@@ -79,7 +79,7 @@ pub fn move_by_key(event: KeyEvent) {
 task glide {
   run while @shown != @goal
 
-  is_instant = Window.matches_media("(prefers-reduced-motion: reduce)")
+  is_instant = prefers_stillness()
   await each_frame(seconds => {
     @shown = if is_instant { @goal } else { @shown.toward(@goal, seconds) }
   })

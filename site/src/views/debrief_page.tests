@@ -22,6 +22,7 @@ test "a ride from corner to corner fails, though its wheel measured the full dis
   // turn of radius 5.8 m, and runs 31.7 m.
   expect figures(tab, ".bends strong")[0].is_near(-12.89, 0.3)
   the_figures_agree(tab)
+  the_map_agrees(tab)
 
   tab.click("Ride it again")
   expect tab.texts(css("[aria-current]")) == ["Ride"] and tab.count(css(".nails .sign")) == 0
@@ -37,6 +38,7 @@ test "a careful ride is certified with no extra counts" {
   expect tab.texts(css(".certificate h2")) == ["Certified: spot on"]
   expect figures(tab, ".markers dd").map(F64.floor) == [250.0, 500.0, 750.0, 1000.0]
   the_figures_agree(tab)
+  the_map_agrees(tab)
 }
 
 fn the_figures_agree(tab: BrowserTab) {
@@ -52,4 +54,25 @@ fn the_figures_agree(tab: BrowserTab) {
     and gains.sum().is_near(ledger[4], 1e-6)
     and line.sum().is_near(length, 1e-6)
   for i, gained in gains { expect gained.is_near(line[i] - ridden[i], 1e-6) }
+}
+
+fn the_map_agrees(tab: BrowserTab) {
+  var labels = List<Text>()
+  for i, gained in tab.texts(css(".bends strong")) { labels.push("{i + 1}: {gained} m") }
+  expect tab.texts(css(".bend-signs .sign")) == labels
+  expect drawn_length(tab, ".string").is_near(figures(tab, ".length")[0], 0.05)
+
+  // The corner by the chapel is at (190, 35).
+  tab.click("5 Chapel")
+  wait(3s)
+  box = (tab.attribute("Map", "viewBox") else "").split(' ').list().map(number)
+  expect (box[0] + box[2] / 2.0 - 190.0).hypot(box[1] + box[3] / 2.0 - 35.0) < 4.0 and box[3] < 90.0
+}
+
+fn drawn_length(tab: BrowserTab, selector: Str) -> F64 {
+  path = (tab.attribute(css(selector), "d") else "").replace("M", "").replace(",", " ")
+  xy = path.split(' ').list().map(number)
+  var length = 0.0
+  for i in 2..xy.size by 2 { length += (xy[i] - xy[i - 2]).hypot(xy[i + 1] - xy[i - 1]) }
+  length
 }
