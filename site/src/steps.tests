@@ -72,7 +72,7 @@ pub fn ride_harbor_tightly(tab: BrowserTab) {
   }
 }
 
-// Goes from the end of the harbor's ride to its debrief.
+// Goes from the end of the harbor's ride to its debrief, with one click too many at the end.
 pub fn finish_the_day(tab: BrowserTab, extra: Int = 0) {
   tab.click("Go and recalibrate")
   calibrate(tab, "Mark the course")
@@ -81,6 +81,6 @@ pub fn finish_the_day(tab: BrowserTab, extra: Int = 0) {
     tab.click("Nail the {name}")
   }
 
-  tab.click("Pull the line taut")
+  tab.double_click("Pull the line taut")
   wait(4s)
 }

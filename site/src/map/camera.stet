@@ -5,7 +5,9 @@ import ../rules/plan { Point, mix }
 
 const least_scale = 0.4
 const most_scale = 60.0
-const margin_meters = 55.0
+
+// The labels around a course need this part of the frame.
+const label_room = 0.24
 
 // The scale is in pixels to the meter.
 pub data Camera { center: Point, scale: F64 }
@@ -49,6 +51,6 @@ pub fn following(rider: Point, ahead: Point, zoom: F64, size: Point) -> Camera {
 
 pub fn fitting(bounds: (Point, Point), size: Point) -> Camera {
   (low, high) = bounds
-  scales = size / (high - low + margin_meters * 2.0)
+  scales = size * (1.0 - label_room) / (high - low)
   Camera { center: low.mix(high, 0.5), scale: min(scales.x, scales.y) }
 }

@@ -11,6 +11,6 @@ test "the point under a gesture stays under it" {
 }
 
 test "a fitted box has a margin on its tighter side" {
-  fitted = fitting((vec2(0.0, 0.0), vec2(290.0, 100.0)), size)
-  expect fitted == Camera { center: vec2(145.0, 50.0), scale: 2.0 }
+  fitted = fitting((vec2(0.0, 0.0), vec2(304.0, 100.0)), size)
+  expect fitted == Camera { center: vec2(152.0, 50.0), scale: 2.0 }
 }

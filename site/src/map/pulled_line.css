@@ -8,3 +8,7 @@
 }
 
 .legend { top: 0.75rem; bottom: auto }
+
+@media (max-width: 760px) {
+  .legend { max-width: none; font-size: 0.72rem }
+}

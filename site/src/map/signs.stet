@@ -6,12 +6,14 @@ import ./paths
 
 pub type Tone = plain | dark | accent | line | lost | gained
 
-// A label that keeps its size at any zoom. It stands clear of its point, in the direction `away`.
+// A label that stands clear of its point, in the direction `away`. It keeps its size as the map is
+// zoomed, but shrinks a little when the map is so small that labels would crowd it.
 pub view Sign(at: Point, away: Point, words: Str, tone: Tone = :plain) {
   width = F64(words.char_count()) * 7.2 + 16.0
   (x, y) = (away.x * (width / 2.0 + 5.0), away.y * 17.0)
+  shrink = (0.75 / viewport.meters_per_pixel).clamp(0.68, 1.0)
 
-  <g class="sign sign-{tone.name}" transform={paths.pinned(at, viewport.meters_per_pixel)}>
+  <g class="sign sign-{tone.name}" transform={paths.pinned(at, viewport.meters_per_pixel * shrink)}>
     <rect x={x - width / 2.0} y={y - 11.0} width={width} height="22" rx="11"/>
     <text x={x} y={y + 4.5}>{words}</text>
   </g>

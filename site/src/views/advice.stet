@@ -10,9 +10,7 @@ pub fn advice(report: Report, bends: [Bend]) -> List<Text> {
   var remarks: List<Text> = [worst_bend(report, bends)]
   off_limits = report.bends.sum(bend => bend.off_limits)
   if off_limits >= notable {
-    remarks.push(
-      "You rode {meters(off_limits)} m where no runner may go. A shortcut makes the course longer than you think."
-    )
+    remarks.push("You rode {meters(off_limits)} m where no runner may go. That’s red on the map.")
   }
 
   if report.tire <= -notable {

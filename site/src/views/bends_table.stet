@@ -11,17 +11,17 @@ Row is fields.Fields
 
 pub view BendsTable(bends: List<Bend>, lengths: List<Lengths>) {
   live columns = [
-    data_table.column("index", "Bend"),
+    data_table.column("name", "Bend", sortable: false),
     data_table.column("ridden", "Ride, m", sortable: false, numeric: true),
     data_table.column("line", "Line, m", sortable: false, numeric: true),
-    data_table.column("gain", "Course, m", numeric: true),
+    data_table.column("gain", "Gain, m", numeric: true),
   ]
   live table = data_table.table(rows(bends, lengths), row => row.name, @columns)
 
   <data_table.Table table={@table} label="Bends" cards={false} class="bends">
     view cell(row, field) {
       match field {
-        "index" => <button class="link" on.click={viewport.look_at_bend(row.index)}>
+        "name" => <button class="link" on.click={viewport.look_at_bend(row.index)}>
           {row.name}
         </button>
         "ridden" => "{meters(row.ridden)}"

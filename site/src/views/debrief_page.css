@@ -7,6 +7,7 @@
   border-radius: 0.6rem;
   background: var(--card);
   text-align: center;
+  text-wrap: balance;
 }
 .certificate.short { --verdict: var(--lost) }
 .certificate h2 { color: var(--verdict) }
@@ -23,6 +24,6 @@ h3 { margin-top: 0.4rem; font: 700 1.2rem var(--font-heading) }
 
 dl { display: block; margin: 0; font-variant-numeric: tabular-nums }
 dl div { display: flex; justify-content: space-between; gap: 1rem; padding: 0.2rem 0.45rem }
-dt, dd { margin: 0; color: inherit; font-weight: inherit }
+dt, dd { margin: 0; color: inherit; font: inherit }
 dd { white-space: nowrap }
 .ledger div:last-child { border-top: 1px solid; font-weight: 700 }

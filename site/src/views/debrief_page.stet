@@ -14,6 +14,9 @@ pub view DebriefPage(report: Report) {
     for line in advice(report, bends) { <li>{line}</li> }
   </ul>
   <h3>"Bend by bend"</h3>
+  <p class="muted">
+    "The course loses what you rode beyond the line, and gains what you cut. Choose a bend to see it close up."
+  </p>
   <BendsTable bends={bends} lengths={report.bends}/>
   <h3>"Where every meter went"</h3>
   <Ledger report={report}/>
@@ -28,7 +31,10 @@ pub view DebriefPage(report: Report) {
   </dl>
   <footer>
     <button on.click={await session.leave()}>"Choose a course"</button>
-    <button class="primary" on.click={session.ride_again()}>"Ride it again"</button>
+    // The button that led here was in the same place, and a double click mustn't lose the debrief.
+    <button class="primary" on.click={if event.click_count < 2 { session.ride_again() }}>
+      "Ride it again"
+    </button>
   </footer>
 }
 

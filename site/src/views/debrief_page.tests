@@ -23,6 +23,7 @@ test "a ride from corner to corner fails, though its wheel measured the full dis
   expect figures(tab, ".bends strong")[0].is_near(-12.89, 0.3)
   the_figures_agree(tab)
   the_map_agrees(tab)
+  it_fits_a_phone(tab)
 
   tab.click("Ride it again")
   expect tab.texts(css("[aria-current]")) == ["Ride"] and tab.count(css(".nails .sign")) == 0
@@ -75,4 +76,10 @@ fn drawn_length(tab: BrowserTab, selector: Str) -> F64 {
   var length = 0.0
   for i in 2..xy.size by 2 { length += (xy[i] - xy[i - 2]).hypot(xy[i + 1] - xy[i - 1]) }
   length
+}
+
+fn it_fits_a_phone(tab: BrowserTab) {
+  tab.resize(390, 800)
+  wait(1s)
+  expect not tab.overflows_horizontally(css("html, .notebook, .bends"))
 }

@@ -5,7 +5,8 @@ fieldset label:has(:checked) { border-color: var(--primary) }
 fieldset strong { display: block; font-size: 1.05rem }
 
 form { display: grid; gap: 0.7rem; margin: 0 }
-form > button { width: 100% }
+footer button:not(.icon) { padding-inline: 0.4rem }
+.nail { flex: 0 1 11.5rem }
 
 .extra { display: flex; gap: 0.3rem; align-items: end }
 .extra label { flex: 1; min-width: 5.5rem }

@@ -1,4 +1,5 @@
 // The notebook's page for choosing a constant, and placing the markers and the finish.
+import icons { Icon }
 import ../rules/calibration { Basis, Method, millimeters_for }
 import ../rules/report { Constants }
 import ../rules/survey { constant_of }
@@ -14,7 +15,7 @@ pub view MarkingPage() {
   if session.day.next_marker() is some(distance) {
     <NextMarker distance={distance} constants={constants}/>
   } else {
-    <p>"Every nail is in. Once the line is pulled, there’s no moving them."</p>
+    <p>"Once the line is pulled, there’s no moving the nails."</p>
   }
   <ul class="nails" aria-label="Nails so far">
     for nail in session.day.nails key nail.meters {
@@ -24,9 +25,16 @@ pub view MarkingPage() {
     }
   </ul>
   <footer>
-    <button disabled={session.day.nails.is_empty()} on.click={session.pull_up_marker()}>
-      "Undo a nail"
+    <button
+      class="icon"
+      aria-label="Undo a nail"
+      title="Undo a nail"
+      disabled={session.day.nails.is_empty()}
+      on.click={session.pull_up_marker()}
+    >
+      <Icon name={icons.undo_2}/>
     </button>
+    <NailButton/>
     <button
       class.primary={session.day.can_go_on()}
       disabled={not session.day.can_go_on()}
@@ -43,7 +51,7 @@ view MethodChoice() {
   afternoon = constant_of(session.day.afternoon) else return
 
   <fieldset>
-    <legend>"Counts per km. A larger constant makes a longer course."</legend>
+    <legend>"Counts per km. More counts make a longer course."</legend>
     for basis in Basis.all {
       <label>
         <input
@@ -71,11 +79,6 @@ view MethodChoice() {
 
 view NextMarker(distance: Int, constants: Constants) {
   due = session.day.counts_due() else return
-  name = if distance == session.day.course.meters {
-    "finish"
-  } else {
-    "{distance.with_commas()} m marker"
-  }
 
   <p class="sum">
     <span>
@@ -83,11 +86,29 @@ view NextMarker(distance: Int, constants: Constants) {
     </span>
     <strong>"{due.with_commas()} counts from the start"</strong>
   </p>
-  <form on.submit={if placing.counts is some(counts) { session.place_marker(counts) }}>
+  <form on.submit={drive_nail()}>
     <ExtraCounts constant={constants.plain}/>
     <p role="status" class.danger={problem() is not none}>{problem() else position(constants)}</p>
-    <button class="primary" disabled={problem() is not none}>"Nail the {name}"</button>
   </form>
+}
+
+view NailButton() {
+  <button
+    class="nail"
+    class.primary={not session.day.can_go_on()}
+    disabled={problem() is not none}
+    on.click={drive_nail()}
+  >
+    match session.day.next_marker() {
+      none => "Every nail is in"
+      some(distance) if distance == session.day.course.meters => "Nail the finish"
+      some(distance) => "Nail the {distance.with_commas()} m marker"
+    }
+  </button>
+}
+
+fn drive_nail() {
+  if placing.counts is some(counts) { session.place_marker(counts) }
 }
 
 view ExtraCounts(constant: Int) {
