@@ -31,10 +31,7 @@ pub view DebriefPage(report: Report) {
   </dl>
   <footer>
     <button on.click={await session.leave()}>"Choose a course"</button>
-    // The button that led here was in the same place, and a double click mustn't lose the debrief.
-    <button class="primary" on.click={if event.click_count < 2 { session.ride_again() }}>
-      "Ride it again"
-    </button>
+    <button class="primary" on.click={session.ride_again()}>"Ride it again"</button>
   </footer>
 }
 
