@@ -10,6 +10,11 @@ fn ride_out(edit survey: Survey) {
 
 fn survey_at(stage: Stage, course: Course = :harbor) -> Survey {
   var survey = Survey(course)
+  work_until(stage, edit survey)
+  survey
+}
+
+fn work_until(stage: Stage, edit survey: Survey) {
   while survey.stage != stage {
     if survey.stage == :marking {
       survey.place_marker(survey.counts_due() else 0)
@@ -19,8 +24,6 @@ fn survey_at(stage: Stage, course: Course = :harbor) -> Survey {
 
     survey.go_on()
   }
-
-  survey
 }
 
 test "calibration takes two rides, and stops at four" {
@@ -55,6 +58,29 @@ test "every course fails if it's ridden down the middle" {
   course = each(Course.harbor, Course.old_town, Course.park)
   found = survey_at(:debrief, course: course).report() else panic("there's no report")
   expect found.verdict == :short and found.advertised_meters == course.meters
+}
+
+// Leads the bicycle as a held pointer does, by aiming at the line some way ahead.
+fn led_along_the_line(course: Course, lead_meters: F64) -> Report {
+  var survey = survey_at(:riding, course: course)
+  points = TautLine(survey.road, survey.road.end()).points()
+  var ahead = 0
+  while not survey.ride.is_finished {
+    while ahead < points.size - 1
+        and (points[ahead] - survey.ride.now.point).length() < lead_meters {
+      ahead += 1
+    }
+
+    _ = survey.advance(:toward(points[ahead]), 0.1)
+  }
+
+  work_until(:debrief, edit survey)
+  survey.report() else panic("there's no report")
+}
+
+test "every course can be measured spot on, without leaving the road or adding counts" {
+  found = led_along_the_line(each(Course.harbor, Course.old_town, Course.park), 6.0)
+  expect found.verdict == :spot_on and found.bends.all(bend => bend.off_limits == 0)
 }
 
 type Step = ride | wander(i8, i8) | go_on | strike(u8) | place(u16) | pull_up | ride_again

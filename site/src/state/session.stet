@@ -6,6 +6,7 @@ import ../rules/courses { Course }
 import ../rules/survey { Survey }
 import ./handlebars
 import ./placing
+import ./records
 import ./viewport
 
 pub var day = Survey(:harbor)
@@ -52,6 +53,7 @@ pub fn pull_up_marker() { @day.pull_up_marker() }
 
 pub fn go_on() {
   @day.go_on()
+  if @report is some(made) { records.enter(@day.course, made.margin()) }
   arrive()
 }
 

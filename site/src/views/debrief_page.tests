@@ -40,6 +40,11 @@ test "a careful ride is certified with no extra counts" {
   expect figures(tab, ".markers dd").map(F64.floor) == [250.0, 500.0, 750.0, 1000.0]
   the_figures_agree(tab)
   the_map_agrees(tab)
+
+  margin = figures(tab, ".length")[0] - 1000.0
+  tab.reload()
+  expect tab.texts(css("li:first-child .best")) == ["Certified · best +{margin.to_fixed(2)} m"]
+  expect tab.count(css(".best")) == 1
 }
 
 fn the_figures_agree(tab: BrowserTab) {

@@ -4,7 +4,9 @@ import ../map/scenery { Scenery }
 import ../rules/courses { Course }
 import ../rules/street { Street }
 import ../rules/taut_line { TautLine }
+import ../state/records
 import ../state/session
+import ./figures { signed_meters }
 
 pub view Home() {
   <main class="home">
@@ -60,6 +62,9 @@ view CourseCard(course: Course) {
     <svg class="land" viewBox="{low.x - 35.0} {low.y - 35.0} {size.x} {size.y}" aria-hidden="true">
       <Scenery course={course}/>
     </svg>
+    if records.best_margin(course) is some(margin) {
+      <p class="best">"Certified · best {signed_meters(margin)} m"</p>
+    }
     <div>
       <h3>{course.title}</h3>
       <p>{courses.blurb(course)}</p>
