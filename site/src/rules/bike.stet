@@ -6,8 +6,8 @@ import ./street { Place, Street }
 // follows the limit, as a rider does who has an eye on the curb.
 const hop_radians = 0.9
 
-// Nobody hops a curb to reach a target that's this near.
-const hop_meters = 1.5
+// Nobody hops a curb for a target that's on the road, or less than this far off it.
+const hop_meters = 1.0
 
 const arrival_meters = 0.15
 const walking_speed = 5.0
@@ -53,8 +53,7 @@ pub fn Bike.step(
   seconds: F64,
 ) -> Bool {
   (wanted_speed, may_hop) = match steering {
-    :toward(target) =>
-      (@head_for(target, top_speed, seconds), (target - @position).length() > hop_meters)
+    :toward(target) => (@head_for(target, top_speed, seconds), @is_worth_a_hop(road, target))
     :by_hand(is_pedaling, turn) => {
       @steer(turn, seconds)
       (if is_pedaling { 0.75 * top_speed / (1.0 + @swing.abs()) } else { 0.0 }, true)
@@ -68,6 +67,10 @@ pub fn Bike.step(
   }
 
   @roll(road, @speed * seconds, may_hop)
+}
+
+fn Bike.is_worth_a_hop(self, road: Street, target: Point) -> Bool {
+  road.room_at(road.place_of(target, @place)) < -hop_meters
 }
 
 // Turns toward the target, and gives the speed to approach it at.

@@ -79,7 +79,7 @@ fn led_along_the_line(course: Course, lead_meters: F64) -> Report {
 }
 
 test "every course can be measured spot on, without leaving the road or adding counts" {
-  found = led_along_the_line(each(Course.harbor, Course.old_town, Course.park), 6.0)
+  found = led_along_the_line(each(Course.harbor, Course.old_town, Course.park), each(6.0, 15.0))
   expect found.verdict == :spot_on and found.bends.all(bend => bend.off_limits == 0)
 }
 

@@ -62,7 +62,7 @@ view Brief() {
       " brakes."
     </li>
     <li>
-      "Brush a curb or the cones, and you’ll follow them at the legal 30 cm. Steer hard at them, and you’ll go over."
+      "Brush a curb or the cones, and you’ll follow them at the legal 30 cm. Steer hard beyond them, and you’ll go over."
     </li>
   </ul>
 }
