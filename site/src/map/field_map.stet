@@ -4,6 +4,7 @@ import page
 import vectors { vec2 }
 import extra/gestures
 import ../rules/calibration
+import ../rules/plan { Point }
 import ../rules/street { Street }
 import ../state/handlebars
 import ../state/placing
@@ -20,6 +21,8 @@ import ./trail { Trail }
 var pointers = gestures.Pointers()
 
 pub view FieldMap() {
+  var hovered: Point? = none
+
   live road = session.day.road
   live site = if session.day.is_calibrating() { none } else { some(session.day.course) }
 
@@ -39,7 +42,11 @@ pub view FieldMap() {
       aria-label="Map"
       tabindex="0"
       on.pointerdown={press(event)}
-      on.pointermove={drag(event)}
+      on.pointermove={
+        @hovered = if event.touch { none } else { vec2(event.x, event.y) }
+        drag(event)
+      }
+      on.pointerleave={@hovered = none}
       on.pointerup={lift(event)}
       on.pointercancel={cancel(event)}
       on.wheel.prevent={viewport.move(gestures.wheel(event, always_zooms: true))}
@@ -51,7 +58,11 @@ pub view FieldMap() {
       } else {
         <CourseSigns road={@road}/>
       }
-      if viewport.is_following() { <Rider/> } else { <Trail samples={session.day.ride.trail}/> }
+      if viewport.is_following() {
+        <Rider hovered={@hovered}/>
+      } else {
+        <Trail samples={session.day.ride.trail}/>
+      }
       <Nails/>
       if session.report is some(report) {
         <PulledLine report={report} road={@road} ride={session.day.ride}/>

@@ -1,6 +1,7 @@
 path { fill: none; stroke-linecap: round }
 
 .sight { stroke: #fff; stroke-width: 1.5; stroke-dasharray: 1 6; vector-effect: non-scaling-stroke }
+.preview { stroke: #fff8; stroke-width: 1; vector-effect: non-scaling-stroke }
 .target { fill: #ffffff30; stroke: #fff; stroke-width: 1.5 }
 
 .halo { stroke: #fff; stroke-width: 5 }

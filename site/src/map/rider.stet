@@ -1,4 +1,5 @@
 // The trainee on her bicycle, with the trail behind her and her line of sight.
+import ../rules/plan { Point }
 import ../state/handlebars
 import ../state/session
 import ../state/viewport
@@ -8,12 +9,16 @@ import ./trail { Trail }
 // This is as much of the trail as is likely to be on the screen.
 const recent_samples = 260
 
-pub view Rider() {
+// A mouse at the pixel `hovered` shows the line that a click there would ride.
+pub view Rider(hovered: Point?) {
   ride = session.day.ride
   bike = ride.bike
   sighted = handlebars.target else (bike.position + bike.aim * 70.0)
 
   <Trail samples={ride.trail[max(ride.trail.size - recent_samples, 0)..] + [ride.now]}/>
+  if hovered is some(pixel) {
+    <path class="preview" d={paths.line([bike.position, viewport.point_under(pixel)])}/>
+  }
   <path class="sight" d={paths.line([sighted, bike.position])}/>
   if handlebars.target is some(target) {
     <circle class="target" r="6" transform={paths.pinned(target, viewport.meters_per_pixel)}/>

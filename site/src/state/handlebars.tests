@@ -1,4 +1,4 @@
-import test_tabs { BrowserTab, wait }
+import test_tabs { BrowserTab, css, wait }
 import ../steps { click_map, open_course, reading }
 
 with test_tabs
@@ -73,4 +73,13 @@ test "a click still lands where it's aimed after zooming in" {
   click_map(tab, 50.0, 0.0)
   wait(5s)
   expect 104_562 <= reading(tab) <= 104_563
+}
+
+test "a hovering mouse shows its line, and moves nothing" {
+  set_time_limit(2m)
+  tab = open_course()
+  tab.point_at("Map", 50.0, 2.0)
+  expect tab.count(css(".preview")) == 1 and is_still(tab)
+  tab.hover("All courses")
+  expect tab.count(css(".preview")) == 0
 }
