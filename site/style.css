@@ -16,7 +16,7 @@
   --off-limits: #ff3b5c;
 }
 
-body { background: var(--paper) }
+html, body { background: var(--paper) }
 h1, h2, h3, p { margin: 0 }
 
 .land { display: block; background: var(--land) }

@@ -5,6 +5,7 @@ import ../rules/ride { Ride, Sample }
 import ../rules/street { Street }
 import ../rules/taut_line
 import ../state/frames { each_frame, prefers_stillness }
+import ../state/viewport
 import ../views/figures { signed_meters }
 import ./paths
 import ./signs { BendSign, Sign, Tone }
@@ -38,11 +39,17 @@ pub view PulledLine(report: Report, road: Street, ride: Ride) {
       <BendSign
         road={road}
         index={i}
-        words="{i + 1}: {signed_meters(gain(bend))} m"
+        words={label(i, gain(bend))}
         tone={tone_for(gain(bend))}
       />
     }
   </g>
+}
+
+// A small map has room only for the figure.
+fn label(index: Size, gained: Int) -> Text {
+  figure = signed_meters(gained)
+  if viewport.meters_per_pixel > 1.3 { figure } else { "{index + 1}: {figure} m" }
 }
 
 fn tone_for(gained: Int) -> Tone {

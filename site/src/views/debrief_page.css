@@ -7,10 +7,10 @@
   border-radius: 0.6rem;
   background: var(--card);
   text-align: center;
-  text-wrap: balance;
 }
 .certificate.short { --verdict: var(--lost) }
 .certificate h2 { color: var(--verdict) }
+.certificate p { text-wrap: balance }
 .length { font-size: 2.3rem; font-weight: 700; line-height: 1.15 }
 
 @media (prefers-reduced-motion: no-preference) {
