@@ -25,3 +25,10 @@ test "leaving asks only if there are readings to lose, and the next course start
   tab.click("Measure Heron Park 2K")
   expect tab.is_visible("No rides yet.") and reading(tab) == 104_000
 }
+
+test "clicking about at random breaks nothing" {
+  set_time_limit(5m)
+  tab = open_course()
+  tab.run_random_steps(40)
+  expect tab.count(css("h1")) == 1
+}

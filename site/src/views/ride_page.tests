@@ -53,3 +53,18 @@ test "starting over asks first, and the keys do nothing while it's asking" {
   tab.click("Back to the start")
   expect tab.attribute(css(".mini-map circle"), "cx") == start
 }
+
+test "each arrow steers to its own side" {
+  set_time_limit(2m)
+  tab = open_course()
+  calibrate(tab, "Go to the start")
+  side = each("left", "right")
+  for (key, time) in [(side, 1s), ("up", 400ms)] {
+    tab.key_down(key)
+    wait(time)
+    tab.key_up(key)
+  }
+
+  // She starts beside the left curb.
+  expect tab.is_visible("Off the course!") == (side == "left")
+}
