@@ -36,12 +36,7 @@ pub view PulledLine(report: Report, road: Street, ride: Ride) {
   }
   <g class="bend-signs">
     for i, bend in report.bends if @pulled >= F64(i + 1) / F64(report.bends.size) key i {
-      <BendSign
-        road={road}
-        index={i}
-        words={label(i, gain(bend))}
-        tone={tone_for(gain(bend))}
-      />
+      <BendSign road={road} index={i} words={label(i, gain(bend))} tone={tone_for(gain(bend))}/>
     }
   </g>
 }

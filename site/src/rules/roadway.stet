@@ -68,6 +68,8 @@ fn Cell.spot(self, along: Share, across: Share) -> Spot {
   claim if @is_convex() { holds_spot(self, result) }
 
   (near, far) = (@near.spot(across), @far.spot(across))
+
+  // Each of those is between two corners of the cell, and the result is between them.
   proof holds_between(
     self,
     @near.left.x,
@@ -165,6 +167,7 @@ proof fn holds_between(cell: Cell, x: Int, y: Int, u: Int, v: Int, scale: Int, a
     holds(cell, x * a + u * b, y * a + v * b, scale * (a + b))
   }
 
+  // The same argument goes for each of the cell's four edges.
   right_between(cell.near.left, cell.far.left, x, y, u, v, scale, a, b)
   right_between(cell.far.left, cell.far.right, x, y, u, v, scale, a, b)
   right_between(cell.far.right, cell.near.right, x, y, u, v, scale, a, b)
@@ -189,5 +192,6 @@ proof fn right_between(
   spec between = side(from, to, x * a + u * b, y * a + v * b, scale * (a + b))
   claim if first >= 0 and second >= 0 { between >= 0 }
 
+  // `side` is linear, so the side of an average is the average of the sides.
   prove between == first * a + second * b
 }
