@@ -1,4 +1,6 @@
 import test_tabs { BrowserTab, css, wait }
+import vectors { vec2 }
+import ../rules/plan { Point }
 import ../steps { calibrate, finish_the_day, number, open_course, ride_harbor, ride_harbor_tightly }
 
 with test_tabs
@@ -42,6 +44,7 @@ test "a careful ride is certified with no extra counts" {
   the_map_agrees(tab)
 
   margin = figures(tab, ".length")[0] - 1000.0
+  expect string_past(tab, ".true-finish").is_near(margin, 0.03)
   tab.reload()
   expect tab.texts(css("li:first-child .best")) == ["Certified · best +{margin.to_fixed(2)} m"]
   expect tab.count(css(".best")) == 1
@@ -67,6 +70,7 @@ fn the_map_agrees(tab: BrowserTab) {
   for i, gained in tab.texts(css(".bends strong")) { labels.push("{i + 1}: {gained} m") }
   expect tab.texts(css(".bend-signs .sign")) == labels
   expect drawn_length(tab, ".string").is_near(figures(tab, ".length")[0], 0.05)
+  expect string_past(tab, ".nails > path:last-of-type").abs() < 0.02
 
   // The corner by the chapel is at (190, 35).
   tab.click("5 Chapel")
@@ -75,12 +79,23 @@ fn the_map_agrees(tab: BrowserTab) {
   expect (box[0] + box[2] / 2.0 - 190.0).hypot(box[1] + box[3] / 2.0 - 35.0) < 4.0 and box[3] < 90.0
 }
 
-fn drawn_length(tab: BrowserTab, selector: Str) -> F64 {
+fn drawn_points(tab: BrowserTab, selector: Str) -> List<Point> {
   path = (tab.attribute(css(selector), "d") else "").replace("M", "").replace(",", " ")
   xy = path.split(' ').list().map(number)
+  List.filled_by(xy.size / 2, i => vec2(xy[i * 2], xy[i * 2 + 1]))
+}
+
+fn drawn_length(tab: BrowserTab, selector: Str) -> F64 {
+  points = drawn_points(tab, selector)
   var length = 0.0
-  for i in 2..xy.size by 2 { length += (xy[i] - xy[i - 2]).hypot(xy[i + 1] - xy[i - 1]) }
+  for i in 1..points.size { length += (points[i] - points[i - 1]).length() }
   length
+}
+
+// How far the string goes past a line that's drawn across the road.
+fn string_past(tab: BrowserTab, selector: Str) -> F64 {
+  (string, line) = (drawn_points(tab, ".string"), drawn_points(tab, selector))
+  (string[string.size - 1] - line[0]).cross((line[1] - line[0]).normalize_or_zero())
 }
 
 fn it_fits_a_phone(tab: BrowserTab) {

@@ -13,6 +13,10 @@ test "the sections that are shown add up to what the counter moved" {
   expect sections.size == 9 and sections.sum() == F64(whole)
   expect tab.texts(css(".sum strong")) == ["{whole.with_commas()} counts"]
   expect rows(tab, ".readings")[0].starts_with("1 Customs House 110,764 ")
+  from = tab.texts(css(".readings td:nth-child(2)")).map(number)
+  to = tab.texts(css(".readings td:nth-child(3)")).map(number)
+  expect from[1..] == to[..8]
+  for i, counts in sections { expect counts == to[i] - from[i] }
 
   tab.click("Go and recalibrate")
   expect tab.texts(css(".celsius")) == ["23 °C"]
