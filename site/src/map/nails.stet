@@ -13,7 +13,7 @@ pub view Nails() {
     for nail in day.nails key nail.meters {
       <CrossLine
         road={day.road}
-        progress={day.ride.at_count(nail.counts).place.progress}
+        progress={day.ride.at_count(day.road, nail.counts).place.progress}
         words={marker_name(nail.meters, day.course.meters)}
         tone={if nail.meters == day.course.meters { :dark } else { :accent }}
       />

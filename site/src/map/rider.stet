@@ -7,15 +7,16 @@ import ./paths
 import ./trail { Trail }
 
 // This is as much of the trail as is likely to be on the screen.
-const recent_samples = 260
+const recent_meters = 130.0
 
 // A mouse at the pixel `hovered` shows the line that a click there would ride.
 pub view Rider(hovered: Point?) {
   ride = session.day.ride
   bike = ride.bike
   sighted = handlebars.target else (bike.position + bike.aim * 70.0)
+  recent = ride.trail.partition_point(sample => sample.meters < ride.now.meters - recent_meters)
 
-  <Trail samples={ride.trail[max(ride.trail.size - recent_samples, 0)..] + [ride.now]}/>
+  <Trail samples={ride.trail[recent..] + [ride.now]}/>
   if hovered is some(pixel) {
     <path class="preview" d={paths.line([bike.position, viewport.point_under(pixel)])}/>
   }

@@ -56,7 +56,7 @@ pub fn Report.new(road: Street, ride: Ride, nails: [Nail], constants: Constants)
   claim result.line.roadway == road.roadway
 
   nail = nails[nails.size - 1]
-  finish = ride.at_count(nail.counts)
+  finish = ride.at_count(road, nail.counts)
   line = TautLine(road, finish.place.progress)
   whole = lengths_to(finish, line.millimeters())
   planned = believed(counts_for(nail.meters * 1000, constants.working), constants)
@@ -125,7 +125,7 @@ fn Lengths.since(self, before: Lengths) -> Lengths {
 // A marker is measured along the race's line. One that isn't before the finish, as can happen if
 // she doubled back, needs a line of its own.
 fn check(nail: Nail, road: Street, ride: Ride, line: TautLine, finish: Sample) -> MarkerCheck {
-  progress = ride.at_count(nail.counts).place.progress
+  progress = ride.at_count(road, nail.counts).place.progress
   millimeters = if progress < finish.place.progress {
     line.millimeters_at(road, progress)
   } else {

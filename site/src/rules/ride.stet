@@ -12,7 +12,10 @@ const growth_per_degree = 0.00013
 // The bicycle moves in steps no longer than this, so that it rides the same at any frame rate.
 const step_seconds = 1.0 / 120.0
 
+// The trail has a sample this often, and sooner in a turn, so that the wheel never strays far from
+// the straight line between two of them.
 const trail_spacing_meters = 0.4
+const most_stray_meters = 0.0025
 
 // The bicycle rolls the last of the way by itself, so that nobody is left a hair from the end.
 const coasting_meters = 2.0
@@ -125,7 +128,7 @@ fn Ride.record(edit self, road: Street, place: Place) {
   meters = (point - @now.point).length()
   ticks = meters * counts_per_meter(@celsius()) * F64(counter.ticks_per_count)
   @counter.turn(ticks.round().to_int() else panic("the bicycle is nowhere"))
-  @now = Sample {
+  next = Sample {
     point,
     place,
     meters: @now.meters + meters,
@@ -134,12 +137,21 @@ fn Ride.record(edit self, road: Street, place: Place) {
     ticks: @counter.ticks,
   }
 
+  if stray_between(@trail[@trail.size - 1], next) > most_stray_meters { @trail.push(@now) }
+  @now = next
   @part_done = max(@part_done, place.progress / road.end())
   if @now.meters - @trail[@trail.size - 1].meters >= trail_spacing_meters { @trail.push(@now) }
 }
 
+// The farthest that the wheel can have been from something that rolled straight between two
+// samples, keeping pace with it. The worst case is one sharp turn, halfway.
+fn stray_between(from: Sample, to: Sample) -> F64 {
+  rolled = to.meters - from.meters
+  max(rolled * rolled - (to.point - from.point).length_squared(), 0.0).sqrt() / 2.0
+}
+
 // The moment when the counter had gone this many counts from the start.
-pub fn Ride.at_count(self, counts: Int) -> Sample {
+pub fn Ride.at_count(self, road: Street, counts: Int) -> Sample {
   require @is_finished and 0 <= counts <= @counts()
 
   ticks = (@logbook.first() + counts) * counter.ticks_per_count
@@ -148,9 +160,11 @@ pub fn Ride.at_count(self, counts: Int) -> Sample {
 
   (before, after) = (@trail[index - 1], @trail[index])
   part = F64(ticks - before.ticks) / F64(after.ticks - before.ticks)
+  point = before.point.mix(after.point, part)
   Sample {
-    point: before.point.mix(after.point, part),
-    place: before.place.mix(after.place, part),
+    point,
+    // Two places can't be mixed as points can, since the cells between them may differ in length.
+    place: road.place_of(point, before.place),
     meters: mix(before.meters, after.meters, part),
     off_limits_meters: mix(before.off_limits_meters, after.off_limits_meters, part),
     ticks,

@@ -1,6 +1,9 @@
 import vectors { vec2 }
+import ./bike { Turn }
+import ./courses { Course }
 import ./fixtures { zigzag }
 import ./plan { Plan }
+import ./tracks { Style, Tracked, ride_all_of }
 
 const cool = Conditions { start_celsius: 10.0, end_celsius: 10.0, top_speed: 28.0 }
 
@@ -45,9 +48,59 @@ test "the counter goes on adding when she doubles back, and a checkpoint is note
 
 test "a count leads back to where it clicked" {
   ride = ride_through(straight(), [(300.0, 0.0)])
-  expect ride.at_count(0).point.x == 0.0
-  expect ride.at_count(1300).point.x.is_near(115.28, 1e-4)
-  expect ride.at_count(3383).meters.is_near(299.994, 1e-3)
+  expect ride.at_count(straight(), 0).point.x == 0.0
+  expect ride.at_count(straight(), 1300).point.x.is_near(115.28, 1e-4)
+  expect ride.at_count(straight(), 3383).meters.is_near(299.994, 1e-3)
+}
+
+test "every count of every course leads back to where the wheel was" {
+  road = Street(each(Course.harbor, Course.old_town, Course.park).plan())
+  style = each(Style.down_the_middle, Style.over_the_curbs, Style.doubling_back)
+  expect worst_miss(road, ride_all_of(road, style)) < 0.003
+}
+
+type Move = aim(i8, i8) | pedal(Turn)
+type Moves = List<(Move, u8)> where it.size <= 12
+
+test "every count leads back to the wheel, however she steers through a bend" (moves: Moves) {
+  road = zigzag()
+  var tracked = Tracked(road)
+  tracked.steer(road, :toward(vec2(89.0, 0.0)), 900)
+  for (move, frames) in moves {
+    steering: Steering = match move {
+      :aim(x, y) => :toward(vec2(97.0, 3.0) + vec2(F64(x), F64(y)) / 8.0)
+      :pedal(turn) => :by_hand(true, turn)
+    }
+
+    tracked.steer(road, steering, frames)
+  }
+
+  tracked.ride_out(road, :down_the_middle)
+  expect worst_miss(road, tracked) < 0.003
+}
+
+// The most meters by which any count's point, place or distance differs from the wheel's own track.
+fn worst_miss(road: Street, tracked: Tracked) -> F64 {
+  var worst = 0.0, step = 1
+  for counts in 0..=tracked.ride.counts() {
+    ticks = tracked.track[0].ticks + counts * 1_000_000
+    while tracked.track[step].ticks < ticks { step += 1 }
+    (from, to) = (tracked.track[step - 1], tracked.track[step])
+    part = F64(ticks - from.ticks) / F64(to.ticks - from.ticks)
+    wheel = from.point + (to.point - from.point) * part
+
+    found = tracked.ride.at_count(road, counts)
+    for miss in [
+      (found.point - wheel).length(),
+      (road.point_at(found.place) - wheel).length(),
+      (found.meters - from.meters - (wheel - from.point).length()).abs(),
+    ] {
+      expect miss.is_finite()
+      worst = max(worst, miss)
+    }
+  }
+
+  worst
 }
 
 test "only the meters on the sidewalk are off limits" {

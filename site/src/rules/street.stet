@@ -15,10 +15,6 @@ pub type Street {
 // A position on the street. Progress is counted in slices, so 2.5 is halfway from slice 2 to 3.
 pub data Place { progress: F64, offset: F64 }
 
-pub fn Place.mix(self, to: Place, part: F64) -> Place {
-  Place { progress: mix(@progress, to.progress, part), offset: mix(@offset, to.offset, part) }
-}
-
 pub fn Street.new(drawn: Plan) -> Street {
   (slices, bends) = drawn.lay_out()
   gates =

@@ -54,6 +54,13 @@ test "markers go in order, and within the ride" {
   expect survey.report() is none and not survey.can_go_on()
 }
 
+test "a nail where a straight meets a bend is measured where its pin is drawn" {
+  (course, counts) = each((Course.harbor, 2062), (Course.old_town, 3136))
+  survey = survey_at(:marking, course: course)
+  nail = survey.ride.at_count(survey.road, counts)
+  expect (survey.road.point_at(nail.place) - nail.point).length() < 1e-6
+}
+
 test "every course fails if it's ridden down the middle" {
   course = each(Course.harbor, Course.old_town, Course.park)
   found = survey_at(:debrief, course: course).report() else panic("there's no report")

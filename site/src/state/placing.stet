@@ -28,7 +28,7 @@ fn chosen_counts() -> Int? {
 fn chosen_point() -> Point? {
   chosen = try @counts
   if 0 <= chosen <= session.day.ride.counts() {
-    session.day.ride.at_count(chosen).point
+    session.day.ride.at_count(session.day.road, chosen).point
   } else {
     none
   }

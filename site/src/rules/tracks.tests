@@ -1,0 +1,52 @@
+// Rides of the real courses, with a record of the wheel that owes nothing to a ride's own trail.
+import ./bike { Steering }
+import ./plan { Point }
+import ./ride { Conditions, Ride }
+import ./street { Place, Street }
+
+// The bicycle takes just one step in a frame this short, so the track misses nothing.
+const frame_seconds = 1.0 / 120.0
+
+pub type Style = down_the_middle | over_the_curbs | doubling_back
+
+// Where the wheel was after a step, how far it had rolled, and how far the counter had turned.
+pub data Imprint { point: Point, meters: F64, ticks: Int }
+
+pub data Tracked { ride: Ride, track: List<Imprint> }
+
+pub fn Tracked.new(road: Street) -> Tracked {
+  warming = Conditions { start_celsius: 8.0, end_celsius: 34.0, top_speed: 28.0 }
+  begun = Ride(road, 0.0, 5000, warming)
+  start = Imprint { point: begun.bike.position, meters: 0.0, ticks: begun.counter.ticks }
+  Tracked { ride: begun, track: [start] }
+}
+
+pub fn Tracked.steer(edit self, road: Street, steering: Steering, frames: Int) {
+  for _ in 0..frames {
+    _ = @ride.advance(road, steering, frame_seconds)
+    (last, point) = (@track[@track.size - 1], @ride.bike.position)
+    meters = last.meters + (point - last.point).length()
+    @track.push(Imprint { point, meters, ticks: @ride.counter.ticks })
+  }
+}
+
+pub fn Tracked.ride_out(edit self, road: Street, style: Style) {
+  var glances = 0
+  while not @ride.is_finished {
+    glances += 1
+    (slices_ahead, offset, frames) = match style {
+      :over_the_curbs if glances % 20 == 0 => (0.5, if glances % 40 == 0 { 9.0 } else { -9.0 }, 200)
+      :doubling_back if glances % 20 == 0 => (-2.0, 1.0, 150)
+      else => (4.0, 0.0, 12)
+    }
+
+    progress = @ride.bike.place.progress + slices_ahead
+    @steer(road, :toward(road.point_at(Place { progress, offset })), frames)
+  }
+}
+
+pub fn ride_all_of(road: Street, style: Style) -> Tracked {
+  var tracked = Tracked(road)
+  tracked.ride_out(road, style)
+  tracked
+}
