@@ -24,6 +24,9 @@ pub fn constant_from(rides: [Int]) -> Int {
 
 pub fn Basis.constant(self, morning: Int, afternoon: Int) -> Int {
   claim min(morning, afternoon) <= result <= max(morning, afternoon)
+  claim if self == :morning { result == morning }
+  claim if self == :afternoon { result == afternoon }
+  claim if self == :average { (result - 1) * 2 < morning + afternoon <= result * 2 }
 
   match self {
     :morning => morning
@@ -40,6 +43,19 @@ pub fn with_safety_factor(constant: Int) -> Int {
 }
 
 pub fn Method.constant(self, morning: Int, afternoon: Int) -> Int {
+  spec chosen = @basis.constant(morning, afternoon)
+  claim if @has_safety_factor {
+    (result - 1) * 1000 < chosen * 1001 <= result * 1000
+  } else {
+    result == chosen
+  }
+
+  // No choice lays out a course with fewer counts than both calibrations found, and the safety
+  // factor is never rounded away.
+  claim if morning > 0 and afternoon > 0 {
+    result >= min(morning, afternoon) and (result > chosen) == @has_safety_factor
+  }
+
   plain = @basis.constant(morning, afternoon)
   if @has_safety_factor { with_safety_factor(plain) } else { plain }
 }

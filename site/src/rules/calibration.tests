@@ -15,3 +15,8 @@ test "a distance takes a whole number of counts" {
   expect counts_for(1_609_344, 11_244) == 18_096
   expect millimeters_for(18_096, 11_244) == 1_609_391
 }
+
+test "the method doesn't mind which calibration is the larger, or a tie" {
+  expect Basis.all.map(basis => basis.constant(11_221, 11_242)) == [11_221, 11_232, 11_242]
+  expect Basis.all.all(basis => Method { basis }.constant(11_000, 11_000) == 11_011)
+}

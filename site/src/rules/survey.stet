@@ -156,10 +156,23 @@ pub fn Survey.go_on(edit self) {
 }
 
 pub fn constant_of(rides: [Logbook]) -> Int? {
+  spec meters = rides.size * calibration.straight_meters
+  spec counts = rides.sum(ride => ride.latest() - ride.first())
+  claim (result is none) == rides.is_empty()
+  claim if result is some(constant) { (constant - 1) * meters < counts * 1000 <= constant * meters }
+
   if rides.is_empty() { none } else { constant_from(rides.map(Logbook.whole_ride)) }
 }
 
 pub fn Survey.constants(self) -> Constants? {
+  claim (result is none) == (@morning.is_empty() or @afternoon.is_empty())
+  claim if result is some(found)
+      and constant_of(@morning) is some(early)
+      and constant_of(@afternoon) is some(late) {
+    found.plain == @method.basis.constant(early, late)
+      and found.working == @method.constant(early, late)
+  }
+
   (morning, afternoon) = (try constant_of(@morning), try constant_of(@afternoon))
   Constants {
     plain: @method.basis.constant(morning, afternoon),
@@ -176,6 +189,12 @@ pub fn Survey.next_marker(self) -> Int? { @course.markers().get(@nails.size) }
 
 // The counts from the start at which the arithmetic puts that marker.
 pub fn Survey.counts_due(self) -> Int? {
+  claim if @next_marker() is some(meters) and @constants() is some(found) {
+    result is some(due) and (due - 1) * 1000 < meters * found.working <= due * 1000
+  } else {
+    result is none
+  }
+
   counts_for((try @next_marker()) * 1000, (try @constants()).working)
 }
 
