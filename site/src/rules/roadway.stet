@@ -96,12 +96,18 @@ fn Cell.spot(self, along: Share, across: Share) -> Spot {
 
 fn cell_of(gates: [Gate], index: Int) -> Cell { Cell { near: gates[index], far: gates[index + 1] } }
 
+spec fn encloses_a_roadway(gates: [Gate]) -> Bool {
+  gates.size >= 2 and every i in 0..gates.size - 1 { cell_of(gates, i).is_convex() }
+}
+
 pub type Roadway { pub readonly gates: List<Gate> }
-  claim @gates.size >= 2
-  claim every i in 0..@gates.size - 1 { cell_of(@gates, i).is_convex() }
+  claim encloses_a_roadway(@gates)
 
 // Gives none for gates that cross or fold back, since they don't enclose a roadway.
 pub fn Roadway.through(take gates: List<Gate>) -> Roadway? {
+  claim if result is some(made) { made.gates == old gates }
+  claim (result is not none) == encloses_a_roadway(old gates)
+
   if gates.size < 2 { return none }
   for i in 0..gates.size - 1 {
     if not cell_of(gates, i).is_convex() { return none }
@@ -118,12 +124,50 @@ pub spec fn keeps_to(roadway: Roadway, line: [Spot]) -> Bool {
   }
 }
 
+// Whether a spot is on a gate, this share of the way from its left post to its right.
+spec fn is_on_gate(gate: Gate, across: Int, spot: Spot) -> Bool {
+  spot.x == between(gate.left.x, gate.right.x, across) * whole
+    and spot.y == between(gate.left.y, gate.right.y, across) * whole
+}
+
+// The same for the line that joins a cell's two sides, at a share of the way along each.
+spec fn is_on_cut(cell: Cell, along: Int, across: Int, spot: Spot) -> Bool {
+  left_x = between(cell.near.left.x, cell.far.left.x, along)
+  left_y = between(cell.near.left.y, cell.far.left.y, along)
+  right_x = between(cell.near.right.x, cell.far.right.x, along)
+  right_y = between(cell.near.right.y, cell.far.right.y, along)
+  spot.x == between(left_x, right_x, across) and spot.y == between(left_y, right_y, across)
+}
+
+// The claims keep this apart from `blend`, so that one slip can't change both.
+spec fn between(from: Int, to: Int, share: Int) -> Int { from * whole + (to - from) * share }
+
+// Whether a line starts on the first gate, crosses each gate after it, and ends on the finish.
+pub spec fn runs_to(roadway: Roadway, line: [Spot], finish: Station) -> Bool {
+  line.size == finish.cell + 2
+    and line.size <= roadway.gates.size
+    and (every i in 0..=finish.cell {
+      any across in 0..=whole { is_on_gate(roadway.gates[i], across, line[i]) }
+    })
+    and any across in 0..=whole {
+      is_on_cut(cell_of(roadway.gates, finish.cell), finish.along, across, line[line.size - 1])
+    }
+}
+
 // The line from the start to `finish` that crosses each gate, and lastly the finish, at the given
 // share of its width. Whatever the shares are, it keeps to the roadway.
 pub fn Roadway.line(self, crossings: [Share], finish: Station) -> List<Spot> {
   require crossings.size == finish.cell + 2 and crossings.size <= @gates.size
   claim result.size == finish.cell + 2
   claim keeps_to(self, result)
+  claim every i in 0..=finish.cell { is_on_gate(@gates[i], crossings[i], result[i]) }
+  claim is_on_cut(
+    cell_of(@gates, finish.cell),
+    finish.along,
+    crossings[finish.cell + 1],
+    result[finish.cell + 1],
+  )
+  claim runs_to(self, result, finish)
 
   var line: List<Spot> = [cell_of(@gates, 0).spot(0, crossings[0])]
   for i in 0..=finish.cell {
@@ -189,9 +233,9 @@ proof fn right_between(
 
   spec first = side(from, to, x, y, scale)
   spec second = side(from, to, u, v, scale)
-  spec between = side(from, to, x * a + u * b, y * a + v * b, scale * (a + b))
-  claim if first >= 0 and second >= 0 { between >= 0 }
+  spec average = side(from, to, x * a + u * b, y * a + v * b, scale * (a + b))
+  claim if first >= 0 and second >= 0 { average >= 0 }
 
   // `side` is linear, so the side of an average is the average of the sides.
-  prove between == first * a + second * b
+  prove average == first * a + second * b
 }

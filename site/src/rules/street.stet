@@ -11,6 +11,12 @@ pub type Street {
   pub readonly half_width: F64,
   pub readonly roadway: Roadway,
 }
+  // The line keeps to the same limits that the bicycle follows and the map draws.
+  claim @roadway.gates.size == @slices.size
+  claim every i, slice in @slices {
+    @roadway.gates[i].left == post_at(slice.left_end())
+      and @roadway.gates[i].right == post_at(slice.right_end())
+  }
 
 // A position on the street. Progress is counted in slices, so 2.5 is halfway from slice 2 to 3.
 pub data Place { progress: F64, offset: F64 }
@@ -32,6 +38,9 @@ pub fn to_share(part: F64) -> Share {
 }
 
 fn post_at(point: Point) -> Post {
+  claim if point.x.abs() <= 10_000.0 { (F64(result.x) - point.x * 1000.0).abs() <= 0.501 }
+  claim if point.y.abs() <= 10_000.0 { (F64(result.y) - point.y * 1000.0).abs() <= 0.501 }
+
   Post { x: to_millimeters(point.x), y: to_millimeters(point.y) }
 }
 
@@ -53,6 +62,10 @@ fn Street.cell_at(self, progress: F64) -> Size {
 }
 
 pub fn Street.station_at(self, progress: F64) -> Station {
+  claim if 0.0 <= progress <= @end() and @slices.size <= 1_000_000 {
+    (F64(result.cell) + F64(result.along) / 10_000.0 - progress).abs() <= 0.0001
+  }
+
   cell = @cell_at(progress)
   Station { cell, along: to_share(progress - F64(cell)) }
 }

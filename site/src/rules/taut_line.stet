@@ -2,18 +2,24 @@
 import vectors { vec2 }
 import ./funnel { Opening }
 import ./plan { Point, Slice }
-import ./roadway { Roadway, Spot, keeps_to }
+import ./roadway { Roadway, Spot, Station, keeps_to, runs_to }
 import ./street { Street }
 
 // The funnel only proposes where to cross each gate. The line itself is made by the roadway, so no
 // mistake or rounding in the funnel can take it off the road.
-pub type TautLine { pub readonly roadway: Roadway, pub readonly spots: List<Spot> }
+pub type TautLine {
+  pub readonly roadway: Roadway,
+  pub readonly spots: List<Spot>,
+  pub readonly finish: Station,
+}
   claim keeps_to(@roadway, @spots)
+  claim runs_to(@roadway, @spots, @finish)
   claim @spots.size >= 2
 
 // The line from the start of the street to a finish at this progress.
 pub fn TautLine.new(road: Street, progress: F64) -> TautLine {
   claim result.roadway == road.roadway
+  claim result.finish == road.station_at(progress)
 
   finish = road.station_at(progress)
   var openings = road.slices[..finish.cell + 1].map(opening_of)
@@ -21,7 +27,7 @@ pub fn TautLine.new(road: Street, progress: F64) -> TautLine {
   // The funnel needs its last two openings to be apart, however slightly.
   openings.push(opening_of(road.slice_at(max(progress, F64(finish.cell) + 0.0001))))
   crossings = funnel.crossings(openings).map(street.to_share)
-  TautLine { roadway: road.roadway, spots: road.roadway.line(crossings, finish) }
+  TautLine { roadway: road.roadway, spots: road.roadway.line(crossings, finish), finish }
 }
 
 fn opening_of(slice: Slice) -> Opening {
