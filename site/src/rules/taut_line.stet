@@ -4,17 +4,18 @@ import ./funnel { Opening }
 import ./plan { Point, Slice }
 import ./roadway { Roadway, Spot, Station, keeps_to, runs_to }
 import ./street { Street }
+import ./tape { Tape }
 
 // The funnel only proposes where to cross each gate. The line itself is made by the roadway, so no
 // mistake or rounding in the funnel can take it off the road.
 pub type TautLine {
   pub readonly roadway: Roadway,
-  pub readonly spots: List<Spot>,
+  pub readonly tape: Tape,
   pub readonly finish: Station,
 }
-  claim keeps_to(@roadway, @spots)
-  claim runs_to(@roadway, @spots, @finish)
-  claim @spots.size >= 2
+  claim keeps_to(@roadway, @tape.spots)
+  claim runs_to(@roadway, @tape.spots, @finish)
+  claim @tape.spots.size >= 2
 
 // The line from the start of the street to a finish at this progress.
 pub fn TautLine.new(road: Street, progress: F64) -> TautLine {
@@ -27,7 +28,7 @@ pub fn TautLine.new(road: Street, progress: F64) -> TautLine {
   // The funnel needs its last two openings to be apart, however slightly.
   openings.push(opening_of(road.slice_at(max(progress, F64(finish.cell) + 0.0001))))
   crossings = funnel.crossings(openings).map(street.to_share)
-  TautLine { roadway: road.roadway, spots: road.roadway.line(crossings, finish), finish }
+  TautLine { roadway: road.roadway, tape: Tape(road.roadway.line(crossings, finish)), finish }
 }
 
 fn opening_of(slice: Slice) -> Opening {
@@ -39,26 +40,19 @@ fn in_meters(spot: Spot) -> Point {
 }
 
 // A point on each slice that the line crosses, and then one on the finish.
-pub fn TautLine.points(self) -> List<Point> { @spots.map(in_meters) }
+pub fn TautLine.points(self) -> List<Point> { @tape.spots.map(in_meters) }
 
 // The length as far as one of those points. It's rounded down, so that a course can't pass on a
 // part of a millimeter.
-pub fn TautLine.millimeters_to(self, slice: Size) -> Int {
-  var meters = 0.0
-  for i in 0..slice {
-    meters += (in_meters(@spots[i + 1]) - in_meters(@spots[i])).length()
-  }
+pub fn TautLine.millimeters_to(self, slice: Size) -> Int { @tape.millimeters_to(slice) }
 
-  (meters * 1000.0).floor().to_int() else panic("a line has no length")
-}
-
-pub fn TautLine.millimeters(self) -> Int { @millimeters_to(@spots.size - 1) }
+pub fn TautLine.millimeters(self) -> Int { @millimeters_to(@tape.spots.size - 1) }
 
 // The length as far as a progress that's before the finish.
 pub fn TautLine.millimeters_at(self, road: Street, progress: F64) -> Int {
   (cell, slice) = (road.station_at(progress).cell, road.slice_at(progress))
-  from = in_meters(@spots[cell])
-  heading = (in_meters(@spots[cell + 1]) - from).normalize() else slice.forward()
+  from = in_meters(@tape.spots[cell])
+  heading = (in_meters(@tape.spots[cell + 1]) - from).normalize() else slice.forward()
   meters = (slice.center - from).dot(slice.forward()) / heading.dot(slice.forward())
   @millimeters_to(cell)
     + (meters * 1000.0).to_int_clamped(0, @millimeters_to(cell + 1) - @millimeters_to(cell))
