@@ -18,6 +18,9 @@ pub table blurb(course: Course) -> Str {
 
 // The distance at each marker. The last one is the finish.
 pub fn Course.markers(self) -> List<Int> {
+  claim result.size * @marker_meters == @meters
+  claim every i, meters in result { meters == (i + 1) * @marker_meters }
+
   List.filled_by(@meters / @marker_meters, i => (i + 1) * @marker_meters)
 }
 

@@ -1,6 +1,6 @@
 // One ride along a street, with all that the counter, the notebook and the debrief know of it.
 import ./bike { Bike, Steering }
-import ./counter { Counter, Logbook }
+import ./counter { Counter, Logbook, ticks_per_count }
 import ./plan { Point, mix }
 import ./street { Place, Street }
 
@@ -44,10 +44,27 @@ pub type Ride {
   checkpoints: List<Size>,
   conditions: Conditions,
   part_done: F64 = 0.0,
+  ridden_road: ProofOnly<Street>,
 }
   claim @logbook.latest() <= @counter.reading()
   // So the sections of a finished ride hold every count that the wheel made.
   claim if @is_finished { @logbook.latest() == @counter.reading() }
+  // The counter is read at the start and then on each checkpoint, and the last one ends the ride.
+  claim @splits.size == @logbook.readings.size
+  claim every i, split in @splits { split.ticks / ticks_per_count == @logbook.readings[i] }
+  claim @checkpoints == @ridden_road.checkpoints()
+  claim @splits.size <= @checkpoints.size + 1 and @is_finished == (@splits.size > @checkpoints.size)
+  claim every i in 1..@splits.size {
+    identical(@splits[i].place.progress, F64(@checkpoints[i - 1]))
+  }
+  // The trail is in order, and a finished one covers every count.
+  claim @now.ticks == @counter.ticks
+  claim @trail.size >= 1 and @trail[0].ticks == @logbook.first() * ticks_per_count
+  claim every i in 1..@trail.size { @trail[i - 1].ticks <= @trail[i].ticks }
+  claim @trail[@trail.size - 1].ticks <= @now.ticks
+  claim if @is_finished { @trail[@trail.size - 1].ticks == @now.ticks }
+
+pub spec fn Ride.is_on(self, road: Street) -> Bool { identical(@ridden_road, road) }
 
 // A warm tire is larger, so it makes fewer counts.
 fn counts_per_meter(celsius: F64) -> F64 {
@@ -57,6 +74,7 @@ fn counts_per_meter(celsius: F64) -> F64 {
 // Before each ride, a measurer spins the wheel until the counter has just clicked over.
 pub fn Ride.new(road: Street, offset: F64, reading: Size, conditions: Conditions) -> Ride {
   claim result.logbook.readings == [reading] and result.counter.reading() == reading
+  claim result.is_on(road) and not result.is_finished
 
   bicycle = Bike(road, Place { progress: 0.0, offset })
   dials = Counter(reading)
@@ -70,6 +88,7 @@ pub fn Ride.new(road: Street, offset: F64, reading: Size, conditions: Conditions
     splits: [now],
     checkpoints: road.checkpoints(),
     conditions,
+    ridden_road: proof_only(road),
   }
 }
 
@@ -81,6 +100,12 @@ pub fn Ride.counts(self) -> Int { @counter.reading() - @logbook.first() }
 
 // Returns false if the bicycle has come to rest.
 pub fn Ride.advance(edit self, road: Street, steering: Steering, seconds: F64) -> Bool {
+  proved require @is_on(road)
+  claim @is_on(road)
+
+  // What's in the logbook stays as it was written.
+  claim @logbook.readings.starts_with(old @logbook.readings)
+
   steps = (seconds / step_seconds).ceil().to_int_clamped(0, 1000)
   var is_moving = true
   for _ in 0..steps {
@@ -126,7 +151,7 @@ fn Ride.record(edit self, road: Street, place: Place) {
 
   point = road.point_at(place)
   meters = (point - @now.point).length()
-  ticks = meters * counts_per_meter(@celsius()) * F64(counter.ticks_per_count)
+  ticks = meters * counts_per_meter(@celsius()) * F64(ticks_per_count)
   @counter.turn(ticks.round().to_int() else panic("the bicycle is nowhere"))
   next = Sample {
     point,
@@ -153,8 +178,9 @@ fn stray_between(from: Sample, to: Sample) -> F64 {
 // The moment when the counter had gone this many counts from the start.
 pub fn Ride.at_count(self, road: Street, counts: Int) -> Sample {
   require @is_finished and 0 <= counts <= @counts()
+  claim result.ticks == (@logbook.first() + counts) * ticks_per_count
 
-  ticks = (@logbook.first() + counts) * counter.ticks_per_count
+  ticks = (@logbook.first() + counts) * ticks_per_count
   index = @trail.partition_point(sample => sample.ticks < ticks)
   if index == 0 { return @trail[0] }
 
@@ -175,5 +201,5 @@ pub fn Ride.at_count(self, road: Street, counts: Int) -> Sample {
 pub fn Ride.count_near(self, point: Point, reach: F64) -> Int? {
   near = @trail.filter(sample => (sample.point - point).length() <= reach)
   nearest = try near.min_by(sample => street.to_millimeters((sample.point - point).length()))
-  nearest.ticks / counter.ticks_per_count - @logbook.first()
+  nearest.ticks / ticks_per_count - @logbook.first()
 }

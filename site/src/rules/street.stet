@@ -125,6 +125,11 @@ pub fn Street.is_off_limits(self, place: Place) -> Bool { @room_at(place) < -0.0
 // The slices where each section ends. There's one section for each bend, so they end halfway from
 // one bend to the next, and at the end of the street.
 pub fn Street.checkpoints(self) -> List<Size> {
+  claim result.size == max(@bends.size, 1) and result[result.size - 1] == @slices.size - 1
+  claim every i in 1..@bends.size {
+    0 <= (@bends[i].first - result[i - 1]) - (result[i - 1] - @bends[i - 1].last) <= 1
+  }
+
   var found = List<Size>()
   for i in 1..@bends.size { found.push((@bends[i - 1].last + @bends[i].first) / 2) }
   found.push(@slices.size - 1)

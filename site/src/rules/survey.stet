@@ -42,8 +42,39 @@ pub type Survey {
   is_outward: Bool = true,
 }
   claim every i in 1..@nails.size { @nails[i - 1].counts < @nails[i].counts }
+  // She calibrates on the straight, and does all else on her own course.
+  claim identical(
+    @road,
+    Street(
+      if @stage is :morning | :afternoon {
+        courses.straight_plan(@is_outward)
+      } else {
+        @course.plan()
+      }
+    ),
+  )
+  claim @ride.is_on(@road)
+  // Each stage has the work of those before it.
+  claim if @stage != :morning { @morning.size >= fewest_calibration_rides }
+  claim if @stage == :afternoon {
+    @course_ride is some(kept) and kept.is_finished and kept.is_on(Street(@course.plan()))
+  }
+  claim if @stage is :marking | :debrief {
+    @ride.is_finished and @afternoon.size >= fewest_calibration_rides
+  } else {
+    @nails.is_empty()
+  }
+  claim if @stage == :debrief { @nails.last()?.meters == @course.meters }
+  // The nails are the course's markers in turn, and each is somewhere on the ride.
+  claim every i, nail in @nails {
+    nail.meters == (i + 1) * @course.marker_meters
+      and nail.meters <= @course.meters
+      and 0 < nail.counts <= @ride.counts()
+  }
 
 pub fn Survey.new(course: Course) -> Survey {
+  claim result.course == course and result.stage == :morning
+
   road = Street(courses.straight_plan(true))
   Survey { course, ride: calibration_ride(road, first_reading, course.morning_celsius), road }
 }
@@ -86,7 +117,7 @@ pub fn Survey.advance(edit self, steering: Steering, seconds: F64) -> Bool {
   if @is_calibrating() {
     edit rides = if @stage == :morning { @morning } else { @afternoon }
     rides.push(@ride.logbook)
-    @line_up_on_straight(not @is_outward)
+    @line_up_on_straight(@stage, not @is_outward)
   }
 
   false
@@ -98,7 +129,12 @@ pub fn Survey.strike_out(edit self, index: Size) {
   if index < rides.size { _ = rides.remove(index) }
 }
 
-fn Survey.line_up_on_straight(edit self, is_outward: Bool) {
+fn Survey.line_up_on_straight(edit self, stage: Stage, is_outward: Bool) {
+  proved require stage is :morning | :afternoon
+  proved require stage == @stage
+    or (@stage == :riding and @ride.is_finished and identical(@course_ride, some(@ride)))
+
+  @stage = stage
   celsius = if @stage == :morning { @course.morning_celsius } else { @course.afternoon_celsius }
   @is_outward = is_outward
   @road = Street(courses.straight_plan(is_outward))
@@ -107,7 +143,11 @@ fn Survey.line_up_on_straight(edit self, is_outward: Bool) {
 
 // She starts where the line does, so that a perfect ride is possible.
 fn Survey.line_up_on_course(edit self) {
+  proved require @morning.size >= fewest_calibration_rides
+
   @stage = :riding
+  @afternoon.clear()
+  @nails.clear()
   @road = Street(@course.plan())
   line = TautLine(@road, @road.end())
   start = @road.place_of(line.points()[0], Place { progress: 0.0, offset: 0.0 })
@@ -122,10 +162,7 @@ fn Survey.line_up_on_course(edit self) {
 
 // Goes back to the start of the course, and keeps only the morning's calibration and the method.
 pub fn Survey.ride_again(edit self) {
-  if @stage == :morning { return }
-  @afternoon.clear()
-  @nails.clear()
-  @line_up_on_course()
+  if @stage != :morning { @line_up_on_course() }
 }
 
 pub fn Survey.can_go_on(self) -> Bool {
@@ -142,9 +179,8 @@ pub fn Survey.go_on(edit self) {
   match @stage {
     :morning => @line_up_on_course()
     :riding => {
-      @stage = :afternoon
       @course_ride = @ride
-      @line_up_on_straight(true)
+      @line_up_on_straight(:afternoon, true)
     }
     :afternoon => {
       @stage = :marking
