@@ -32,8 +32,10 @@ pub type Report {
   pub readonly markers: List<MarkerCheck>,
 }
   claim (@verdict == :short) == (@line.millimeters() < @advertised_meters * 1000)
+  claim @verdict == judge(@line.millimeters(), @advertised_meters)
   // The length that's shown never contradicts the verdict.
   claim (@verdict == :short) == (@length < @advertised_meters * 100)
+  claim @length * 10 <= @line.millimeters() < (@length + 1) * 10
   // Every centimeter of the difference is accounted for.
   claim @length == @advertised_meters * 100 + @safety + @placing + @tire + @bends.sum(gained)
 
@@ -47,13 +49,19 @@ pub fn gain(lengths: Lengths) -> Int {
 // The claims add this up in place of `gain`, since it can't overflow.
 spec fn gained(lengths: Lengths) -> Int { lengths.line - lengths.ridden }
 
-pub fn Report.margin(self) -> Int { @length - @advertised_meters * 100 }
+pub fn Report.margin(self) -> Int {
+  claim (result < 0) == (@verdict == :short)
+
+  @length - @advertised_meters * 100
+}
 
 // The last nail is the finish.
 pub fn Report.new(road: Street, ride: Ride, nails: [Nail], constants: Constants) -> Report {
   require not nails.is_empty()
   claim result.advertised_meters == nails[nails.size - 1].meters
   claim result.line.roadway == road.roadway
+  claim identical(result.finish, ride.at_count(road, nails[nails.size - 1].counts))
+  claim result.line == TautLine(road, result.finish.place.progress)
 
   nail = nails[nails.size - 1]
   finish = ride.at_count(road, nail.counts)

@@ -6,7 +6,9 @@ import ./counter { Logbook }
 import ./courses { Course }
 import ./report { Constants, Nail, Report }
 import ./ride { Conditions, Ride }
+import ./roadway { units_per_millimeter }
 import ./street { Place, Street }
+import ./tape
 import ./taut_line { TautLine }
 
 pub const fewest_calibration_rides = 2
@@ -249,5 +251,37 @@ pub fn Survey.pull_up_marker(edit self) {
 }
 
 pub fn Survey.report(self) -> Report? {
+  claim (result is none) == (@stage != :debrief)
+  claim if result is some(made) { is_of_course(made, @course) and @ends_at_finish_nail(made) }
+  claim if result is some(made) {
+    (made.verdict == :short) == (made.line.millimeters() < @course.meters * 1000)
+  }
+
   if @stage == :debrief { Report(@road, @ride, @nails, try @constants()) } else { none }
+}
+
+spec fn is_of_course(made: Report, course: Course) -> Bool {
+  made.advertised_meters == course.meters and made.line.roadway == Street(course.plan()).roadway
+}
+
+spec fn Survey.ends_at_finish_nail(self, made: Report) -> Bool {
+  @nails.last() is some(nail)
+    and nail.meters == @course.meters
+    and identical(made.finish, @ride.at_count(@road, nail.counts))
+    and made.line.finish == @road.station_at(made.finish.place.progress)
+}
+
+// Nobody who runs the line of a certified course runs less than was advertised. This owes nothing
+// to how the page measures: it's so for any lengths that cover the line's stretches.
+pub proof fn a_certified_line_is_long_enough(survey: Survey, lengths: [Int]) {
+  claim if survey.report() is some(made)
+      and made.verdict != :short
+      and lengths.size == made.line.tape.spots.size - 1
+      and tape.are_at_least(lengths, made.line.tape.spots) {
+    lengths.sum() >= survey.course.meters * 1000 * units_per_millimeter
+  }
+
+  if survey.report() is some(made) and tape.are_at_least(lengths, made.line.tape.spots) {
+    tape.never_reads_long(made.line.tape, lengths)
+  }
 }

@@ -5,6 +5,9 @@ pub type Verdict = short | spot_on | safe | generous
 
 pub fn judge(line_millimeters: Int, advertised_meters: Int) -> Verdict {
   claim (result == :short) == (line_millimeters < advertised_meters * 1000)
+  claim (result == :spot_on)
+    == (advertised_meters * 1000 <= line_millimeters <= advertised_meters * 1003)
+  claim (result == :generous) == (result != :short and line_millimeters > advertised_meters * 1010)
 
   extra = line_millimeters - advertised_meters * 1000
   if extra < 0 { return :short }
