@@ -63,6 +63,23 @@ pub fn Report.new(road: Street, ride: Ride, nails: [Nail], constants: Constants)
   claim identical(result.finish, ride.at_count(road, nails[nails.size - 1].counts))
   claim result.line == TautLine(road, result.finish.place.progress)
 
+  // Each cause has its own figure. The safety factor takes the advertised distance to what was due,
+  // her placing takes that to what she believed, and the tire takes that to what she rode.
+  spec due = counts_for(result.advertised_meters * 1000, constants.working)
+  spec nailed = believed(nails[nails.size - 1].counts, constants)
+  claim result.advertised_meters * 100 + result.safety == believed(due, constants)
+  claim believed(due, constants) + result.placing == nailed
+  claim nailed + result.tire == result.bends.sum(bend => bend.ridden)
+
+  // So has each bend that begins before the finish. No centimeter can move from one to another.
+  claim result.bends.size
+    == max(road.bends.count(bend => F64(bend.first) < result.finish.place.progress), 1)
+  claim every i, bend in result.bends { is_section(bend, i, result, road, ride) }
+
+  claim result.markers.size == nails.size
+  claim every i, marker in result.markers { marker.meters == nails[i].meters }
+  claim result.markers[nails.size - 1].actual == result.length
+
   nail = nails[nails.size - 1]
   finish = ride.at_count(road, nail.counts)
   line = TautLine(road, finish.place.progress)
@@ -83,17 +100,55 @@ pub fn Report.new(road: Street, ride: Ride, nails: [Nail], constants: Constants)
   }
 }
 
+// Whether these are the lengths from the checkpoint before bend `i` to the one after it. The first
+// section begins at the start, and the last ends at the finish.
+spec fn is_section(bend: Lengths, i: Int, made: Report, road: Street, ride: Ride) -> Bool {
+  from = if i == 0 { Lengths {} } else { at_checkpoint(i - 1, made, road, ride) }
+  to = if i == made.bends.size - 1 {
+    lengths_to(made.finish, made.line.millimeters())
+  } else {
+    at_checkpoint(i, made, road, ride)
+  }
+
+  spans(bend, from, to)
+}
+
+spec fn at_checkpoint(i: Int, made: Report, road: Street, ride: Ride) -> Lengths {
+  lengths_to(ride.splits[i + 1], made.line.millimeters_to(road.checkpoints()[i]))
+}
+
+spec fn spans(section: Lengths, from: Lengths, to: Lengths) -> Bool {
+  from.ridden + section.ridden == to.ridden
+    and from.line + section.line == to.line
+    and from.off_limits + section.off_limits == to.off_limits
+}
+
 fn centimeters(millimeters: Int) -> Int { millimeters.floor_div(10) }
 
 fn believed(counts: Int, constants: Constants) -> Int {
+  claim result * constants.plain <= counts * 100_000 < (result + 1) * constants.plain
+
   centimeters(millimeters_for(counts, constants.plain))
 }
 
 fn lengths_to(sample: Sample, line_millimeters: Int) -> Lengths {
+  claim result.line == line_millimeters.floor_div(10)
+  claim is_within_a_centimeter(result.ridden, sample.meters)
+  claim is_within_a_centimeter(result.off_limits, sample.off_limits_meters)
+
   Lengths {
     ridden: centimeters(street.to_millimeters(sample.meters)),
     line: centimeters(line_millimeters),
     off_limits: centimeters(street.to_millimeters(sample.off_limits_meters)),
+  }
+}
+
+// Floats are only this exact within a range, which here is a thousand kilometers.
+spec fn is_within_a_centimeter(figure: Int, meters: F64) -> Bool {
+  if 0.0 <= meters <= 1e6 {
+    0 <= figure <= 100_000_000 and (F64(figure) - meters * 100.0).abs() < 1.0
+  } else {
+    true
   }
 }
 
@@ -109,10 +164,16 @@ fn checkpoints_before(finish: Sample, road: Street, ride: Ride, line: TautLine) 
 
 fn split(whole: Lengths, checkpoints: [Lengths]) -> List<Lengths> {
   claim result.sum(gained) == gained(whole)
+  claim result.sum(section => section.ridden) == whole.ridden
+  claim result.size == checkpoints.size + 1
+  claim every i, section in result {
+    spans(section, checkpoints.get(i - 1) else Lengths {}, checkpoints.get(i) else whole)
+  }
 
   var sections = List<Lengths>(), before = Lengths {}
   for checkpoint in checkpoints {
     invariant sections.sum(gained) == gained(before)
+    invariant sections.sum(section => section.ridden) == before.ridden
 
     sections.push(checkpoint.since(before))
     before = checkpoint
