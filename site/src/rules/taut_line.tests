@@ -1,6 +1,7 @@
 import math { pi }
 import ./courses { Course }
 import ./fixtures { elbow, zigzag }
+import ./slow_search { Search }
 
 test "the line hugs the inside of a bend" {
   // That's two straights of 90 m, and a quarter circle of radius 5 m in 16 chords.
@@ -42,13 +43,27 @@ test "a finish on the start line makes a line of no length" {
 
 test "the line is as short as a slow search finds, wherever the finish is" (along: u8) {
   for road in [zigzag(), elbow(lane: :left_half), elbow(lane: :right_half)] {
-    expect_shortest(road, (F64(along) + 0.5) / 256.0 * road.end())
+    expect_shortest(road, Search(road), (F64(along) + 0.5) / 256.0 * road.end())
   }
 }
 
 test "the line is the shortest on each real course" {
   road = Street(each(Course.harbor, Course.old_town, Course.park).plan())
-  for part in 1..=12 { expect_shortest(road, road.end() * F64(part) / 12.01) }
+  search = Search(road)
+  for part in 1..=12 {
+    expect_shortest(road, search, road.end() * F64(part) / 12.01)
+  }
+}
+
+test "the line is the shortest to every cell of each course, and on or beside every gate" {
+  set_time_limit(5m)
+  road = Street(each(Course.harbor, Course.old_town, Course.park).plan())
+  search = Search(road)
+  for cell in 0..road.slices.size - 1 {
+    for along in [0.0, 0.00007, 0.5, 0.99997] { expect_shortest(road, search, F64(cell) + along) }
+  }
+
+  expect_shortest(road, search, road.end())
 }
 
 test "the line keeps 30 cm from the curbs and cones that are drawn" (course: Course, along: u8) {
@@ -66,46 +81,8 @@ test "the line keeps 30 cm from the curbs and cones that are drawn" (course: Cou
   }
 }
 
-fn expect_shortest(road: Street, progress: F64) {
-  var openings = road.slices[..road.station_at(progress).cell + 1].map(opening_of)
-  openings.push(opening_of(road.slice_at(progress)))
-
+fn expect_shortest(road: Street, search: Search, progress: F64) {
   // The roadway's posts are rounded to millimeters, and the slices aren't.
-  expect F64(TautLine(road, progress).millimeters()).is_near(shortest_way(openings) * 1000.0, 4.0)
-}
-
-// Tries every straight leg between two ends of openings, and from each end to the start and finish.
-fn shortest_way(openings: [Opening]) -> F64 {
-  last = openings.size - 1
-  var reached = List<(Int, Point, F64)>(), shortest = F64.infinity()
-  for i, opening in openings {
-    for end in [opening.left, opening.right] {
-      var best = leg(openings, 0, foot(openings[0], end), i, end)
-      for (j, earlier, so_far) in reached {
-        if j < i { best = min(best, so_far + leg(openings, j, earlier, i, end)) }
-      }
-
-      reached.push((i, end, best))
-      shortest = min(shortest, best + leg(openings, i, end, last, foot(openings[last], end)))
-    }
-  }
-
-  shortest
-}
-
-fn foot(line: Opening, point: Point) -> Point {
-  span = line.right - line.left
-  line.left + span * ((point - line.left).dot(span) / span.dot(span)).clamp(0.0, 1.0)
-}
-
-// A leg that misses an opening on its way is infinitely long.
-fn leg(openings: [Opening], first: Int, from: Point, last: Int, to: Point) -> F64 {
-  for i in first + 1..last {
-    if (to - from).cross(openings[i].left - from) > 1e-7
-        or (to - from).cross(openings[i].right - from) < -1e-7 {
-      return F64.infinity()
-    }
-  }
-
-  (to - from).length()
+  shortest = search.shortest_way(road, progress).meters
+  expect F64(TautLine(road, progress).millimeters()).is_near(shortest * 1000.0, 4.0)
 }
