@@ -1,5 +1,10 @@
+import ./courses { Course }
 import ./fixtures { zigzag }
+import ./plan { Point, Slice }
 import ./ride { ride_through }
+import ./slow_search { Search, Way }
+import ./street { Place }
+import ./tracks { Imprint, Style, Tracked, ride_all_of }
 
 // The cold tire makes 11,276.9 counts to the kilometer.
 const constants = Constants { plain: 11_277, working: 11_289 }
@@ -58,4 +63,90 @@ test "a constant that's too small shows as the tire's doing" {
 test "a bend beyond the finish is left out" {
   expect report_at(down_the_middle(), 1900).bends.size == 1
   expect report_at(down_the_middle(), 0).length == 0
+}
+
+test "every bend of every course agrees with the wheel's track and the slow search" {
+  course = each(Course.harbor, Course.old_town, Course.park)
+  road = Street(course.plan())
+  tracked =
+    ride_all_of(road, each(Style.down_the_middle, Style.over_the_curbs, Style.doubling_back))
+  nail = Nail { meters: course.meters, counts: tracked.ride.counts() - 300 }
+  report = Report(road, tracked.ride, [nail], constants)
+  expect report.bends.size == course.plan().corners.size
+
+  finish = tracked.at_click(nail.counts)
+  way = Search(road).shortest_way(road, progress_of(finish.point, road))
+  var wheel_before = tracked.track[0], line_before = 0.0
+  for i, bend in report.bends {
+    (wheel, line) = if i == report.bends.size - 1 {
+      (finish, way.meters)
+    } else {
+      chalk = road.slices[road.checkpoints()[i]]
+      (wheel_at(chalk, tracked), meters_to(chalk, way))
+    }
+
+    expect is_rounded(bend.ridden, wheel.meters - wheel_before.meters)
+    expect is_rounded(bend.off_limits, wheel.off_limits_meters - wheel_before.off_limits_meters)
+    expect is_rounded(bend.line, line - line_before)
+    (wheel_before, line_before) = (wheel, line)
+  }
+}
+
+test "a marker anywhere on a course is measured along the shortest line" {
+  road = Street(each(Course.harbor, Course.old_town, Course.park).plan())
+  tracked =
+    ride_all_of(road, each(Style.down_the_middle, Style.over_the_curbs, Style.doubling_back))
+  nails = List.filled_by(400, i => Nail {
+    meters: i + 1,
+    counts: (tracked.ride.counts() - 1) * (i + 1) / 400,
+  })
+
+  progresses = nails.map(nail => progress_of(tracked.at_click(nail.counts).point, road))
+  way = Search(road).shortest_way(road, progresses[399])
+  for i, marker in Report(road, tracked.ride, nails, constants).markers[..399] {
+    expect is_rounded(marker.actual, meters_to(road.slice_at(progresses[i]), way))
+  }
+}
+
+test "a finish that's nailed while she doubles back is judged where it stands" {
+  // She turns around at 80 m, so 70 m by the wheel is 70 m along, but 100 m is only 60.
+  ride =
+    ride_through(zigzag(), [(80.0, 0.0), (40.0, 0.0), (100.0, 0.0), (100.0, 100.0), (200.0, 100.0)])
+  nails = [Nail { meters: 70, counts: 790 }, Nail { meters: 100, counts: 1128 }]
+  report = Report(zigzag(), ride, nails, constants)
+  expect report.verdict == :short and is_about(report.length, 6000)
+  expect report.markers.map(marker => marker.actual) == [7005, report.length]
+}
+
+// A figure is cut to whole centimeters, and the line and the trail are each good to 3 mm or so.
+fn is_rounded(figure: Int, meters: F64) -> Bool { F64(figure).is_near(meters * 100.0, 1.6) }
+
+fn progress_of(point: Point, road: Street) -> F64 {
+  near = road.slices.find_where(slice => (slice.center - point).length() < 10.0)
+    else panic("that's off the street")
+  road.place_of(point, Place { progress: F64(near), offset: 0.0 }).progress
+}
+
+fn wheel_at(cut: Slice, tracked: Tracked) -> Imprint {
+  (step, part) = first_crossing(cut, tracked.track.map(imprint => imprint.point))
+  tracked.track[step].toward(tracked.track[step + 1], part)
+}
+
+fn meters_to(cut: Slice, way: Way) -> F64 {
+  (leg, part) = first_crossing(cut, way.points)
+  legs = List.filled_by(leg + 1, i => (way.points[i + 1] - way.points[i]).length())
+  legs[..leg].sum() + legs[leg] * part
+}
+
+// The leg of a path that first goes over a cut across the street, and how far along that leg.
+fn first_crossing(cut: Slice, path: [Point]) -> (Size, F64) {
+  for i in 0..path.size - 1 {
+    (behind, ahead) =
+      ((cut.center - path[i]).cross(cut.right), (path[i + 1] - cut.center).cross(cut.right))
+    if behind < 0.0 or ahead <= 0.0 { continue }
+    part = behind / (behind + ahead)
+    if (path[i].mix(path[i + 1], part) - cut.center).length() < 10.0 { return (i, part) }
+  }
+
+  panic("the path never crosses there")
 }

@@ -81,19 +81,14 @@ test "every count leads back to the wheel, however she steers through a bend" (m
 
 // The most meters by which any count's point, place or distance differs from the wheel's own track.
 fn worst_miss(road: Street, tracked: Tracked) -> F64 {
-  var worst = 0.0, step = 1
+  var worst = 0.0
   for counts in 0..=tracked.ride.counts() {
-    ticks = tracked.track[0].ticks + counts * 1_000_000
-    while tracked.track[step].ticks < ticks { step += 1 }
-    (from, to) = (tracked.track[step - 1], tracked.track[step])
-    part = F64(ticks - from.ticks) / F64(to.ticks - from.ticks)
-    wheel = from.point + (to.point - from.point) * part
-
+    wheel = tracked.at_click(counts)
     found = tracked.ride.at_count(road, counts)
     for miss in [
-      (found.point - wheel).length(),
-      (road.point_at(found.place) - wheel).length(),
-      (found.meters - from.meters - (wheel - from.point).length()).abs(),
+      (found.point - wheel.point).length(),
+      (road.point_at(found.place) - wheel.point).length(),
+      (found.meters - wheel.meters).abs(),
     ] {
       expect miss.is_finite()
       worst = max(worst, miss)

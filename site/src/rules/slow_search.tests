@@ -63,5 +63,7 @@ fn try_leg(edit best: Way, openings: [Opening], way: Way, to: Point) {
   }
 
   meters = way.meters + (to - from).length()
-  if meters < best.meters { best = Way { opening: last, points: way.points + [to], meters } }
+  if meters < best.meters {
+    best = Way { opening: last, points: way.points + [to], meters }
+  }
 }

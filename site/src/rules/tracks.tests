@@ -10,14 +10,14 @@ const frame_seconds = 1.0 / 120.0
 pub type Style = down_the_middle | over_the_curbs | doubling_back
 
 // Where the wheel was after a step, how far it had rolled, and how far the counter had turned.
-pub data Imprint { point: Point, meters: F64, ticks: Int }
+pub data Imprint { point: Point, meters: F64 = 0.0, off_limits_meters: F64 = 0.0, ticks: Int }
 
 pub data Tracked { ride: Ride, track: List<Imprint> }
 
 pub fn Tracked.new(road: Street) -> Tracked {
   warming = Conditions { start_celsius: 8.0, end_celsius: 34.0, top_speed: 28.0 }
   begun = Ride(road, 0.0, 5000, warming)
-  start = Imprint { point: begun.bike.position, meters: 0.0, ticks: begun.counter.ticks }
+  start = Imprint { point: begun.bike.position, ticks: begun.counter.ticks }
   Tracked { ride: begun, track: [start] }
 }
 
@@ -25,8 +25,31 @@ pub fn Tracked.steer(edit self, road: Street, steering: Steering, frames: Int) {
   for _ in 0..frames {
     _ = @ride.advance(road, steering, frame_seconds)
     (last, point) = (@track[@track.size - 1], @ride.bike.position)
-    meters = last.meters + (point - last.point).length()
-    @track.push(Imprint { point, meters, ticks: @ride.counter.ticks })
+    rolled = (point - last.point).length()
+    strayed = if road.is_off_limits(@ride.bike.place) { rolled } else { 0.0 }
+    @track.push(Imprint {
+      point,
+      meters: last.meters + rolled,
+      off_limits_meters: last.off_limits_meters + strayed,
+      ticks: @ride.counter.ticks,
+    })
+  }
+}
+
+// The wheel as the counter clicked over to this many counts from the start.
+pub fn Tracked.at_click(self, counts: Int) -> Imprint {
+  ticks = @track[0].ticks + counts * 1_000_000
+  step = max(@track.partition_point(imprint => imprint.ticks < ticks), 1)
+  (from, to) = (@track[step - 1], @track[step])
+  from.toward(to, F64(ticks - from.ticks) / F64(to.ticks - from.ticks))
+}
+
+pub fn Imprint.toward(self, next: Imprint, part: F64) -> Imprint {
+  Imprint {
+    ..self,
+    point: @point + (next.point - @point) * part,
+    meters: @meters + (next.meters - @meters) * part,
+    off_limits_meters: @off_limits_meters + (next.off_limits_meters - @off_limits_meters) * part,
   }
 }
 
