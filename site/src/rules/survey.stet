@@ -112,6 +112,13 @@ pub fn Survey.can_ride(self) -> Bool {
 
 // Returns false if the bicycle has come to rest.
 pub fn Survey.advance(edit self, steering: Steering, seconds: F64) -> Bool {
+  claim @course == old @course and @stage == old @stage
+
+  // A calibration ride is written on its own stage's page, and a finished course ride is final.
+  claim @stage == :morning or @morning == old @morning
+  claim @stage == :afternoon or @afternoon == old @afternoon
+  claim if @stage is :marking | :debrief { identical(self, old self) }
+
   if not @can_ride() { return false }
   is_moving = @ride.advance(@road, steering, seconds)
   if not @ride.is_finished { return is_moving }
@@ -126,6 +133,16 @@ pub fn Survey.advance(edit self, steering: Steering, seconds: F64) -> Bool {
 }
 
 pub fn Survey.strike_out(edit self, index: Size) {
+  claim if @stage == :morning and index < old @morning.size {
+    identical(self, Survey { ..old self, morning: @morning })
+      and @morning == (old @morning).without(index)
+  } else if @stage == :afternoon and index < old @afternoon.size {
+    identical(self, Survey { ..old self, afternoon: @afternoon })
+      and @afternoon == (old @afternoon).without(index)
+  } else {
+    identical(self, old self)
+  }
+
   if not @is_calibrating() { return }
   edit rides = if @stage == :morning { @morning } else { @afternoon }
   if index < rides.size { _ = rides.remove(index) }
@@ -164,6 +181,13 @@ fn Survey.line_up_on_course(edit self) {
 
 // Goes back to the start of the course, and keeps only the morning's calibration and the method.
 pub fn Survey.ride_again(edit self) {
+  claim @course == old @course and @morning == old @morning and @method == old @method
+  claim if old @stage == :morning {
+    identical(self, old self)
+  } else {
+    @stage == :riding and @ride.counts() == 0 and @afternoon.is_empty()
+  }
+
   if @stage != :morning { @line_up_on_course() }
 }
 
@@ -177,6 +201,18 @@ pub fn Survey.can_go_on(self) -> Bool {
 }
 
 pub fn Survey.go_on(edit self) {
+  claim if old @can_go_on() {
+    Int(@stage) == Int(old @stage) + 1
+  } else {
+    identical(self, old self)
+  }
+
+  claim @course == old @course and @morning == old @morning and @nails == old @nails
+  claim if @stage != :riding { @afternoon == old @afternoon }
+
+  // The ride that she marks, and that's judged, is the one that she rode.
+  claim if old @stage != :morning { identical(@measuring_ride(), old @measuring_ride()) }
+
   if not @can_go_on() { return }
   match @stage {
     :morning => @line_up_on_course()
@@ -191,6 +227,10 @@ pub fn Survey.go_on(edit self) {
     }
     :marking | :debrief => @stage = :debrief
   }
+}
+
+spec fn Survey.measuring_ride(self) -> Ride? {
+  if @stage == :afternoon { @course_ride } else { some(@ride) }
 }
 
 pub fn constant_of(rides: [Logbook]) -> Int? {
@@ -219,6 +259,11 @@ pub fn Survey.constants(self) -> Constants? {
 }
 
 pub fn Survey.choose(edit self, method: Method) {
+  claim identical(
+    self,
+    if old @stage == :marking { Survey { ..old self, method } } else { old self },
+  )
+
   if @stage == :marking { @method = method }
 }
 
@@ -242,11 +287,25 @@ pub fn Survey.refusal(self, counts: Int) -> Refusal? {
 }
 
 pub fn Survey.place_marker(edit self, counts: Int) {
+  spec meters_due = (old @nails.size + 1) * old @course.marker_meters
+  spec is_allowed = old (@stage == :marking
+      and (@nails.last()?.counts else 0) < counts <= @ride.counts())
+    and meters_due <= old @course.meters
+  claim identical(self, Survey { ..old self, nails: @nails })
+  claim if is_allowed {
+    @nails == old @nails + [Nail { meters: meters_due, counts }]
+  } else {
+    @nails == old @nails
+  }
+
   meters = @next_marker() else return
   if @stage == :marking and @refusal(counts) is none { @nails.push(Nail { meters, counts }) }
 }
 
 pub fn Survey.pull_up_marker(edit self) {
+  claim identical(self, Survey { ..old self, nails: @nails })
+  claim @nails == old (if @stage == :marking { @nails[..max(@nails.size - 1, 0)] } else { @nails })
+
   if @stage == :marking { _ = @nails.pop() }
 }
 
@@ -255,6 +314,11 @@ pub fn Survey.report(self) -> Report? {
   claim if result is some(made) { is_of_course(made, @course) and @ends_at_finish_nail(made) }
   claim if result is some(made) {
     (made.verdict == :short) == (made.line.millimeters() < @course.meters * 1000)
+  }
+
+  // So all that `Report.new` claims of its ledger is about her own ride, nails and constants.
+  claim if result is some(made) {
+    @constants() is some(found) and identical(made, Report(@road, @ride, @nails, found))
   }
 
   if @stage == :debrief { Report(@road, @ride, @nails, try @constants()) } else { none }
