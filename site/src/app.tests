@@ -10,6 +10,18 @@ test "the first screen offers three courses" {
     == ["1,000 m · 9 bends", "1,500 m · 13 bends", "2,000 m · 13 bends"]
 }
 
+test "a saved best is shown on its own course, and never for a short one" {
+  tab = open_tab("/")
+  tab.store(:local, "bests", `{"margins":{"old_town":0}}`)
+  tab.reload()
+  expect tab.texts(css("li:nth-child(2) .best")) == ["Certified · best 0.00 m"]
+  expect tab.count(css(".best")) == 1
+
+  tab.store(:local, "bests", `{"margins":{"old_town":-1}}`)
+  tab.reload()
+  expect tab.count(css(".best")) == 0 and tab.count(css("h3")) == 3
+}
+
 test "leaving asks only if there are readings to lose, and the next course starts afresh" {
   set_time_limit(2m)
   tab = open_course()

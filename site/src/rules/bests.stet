@@ -14,6 +14,13 @@ pub fn Bests.margin(self, course: Course) -> Int? { @margins.get(course.name) }
 
 // A short course is never a best, however near it came.
 pub fn Bests.enter(edit self, course: Course, margin: Int) {
+  spec before = old @margin(course)
+  spec is_best = margin >= 0 and not (before is some(best) and best < margin)
+  claim @margin(course) == if is_best { some(margin) } else { before }
+  claim every other: Course {
+    other == course or @margin(other) == (old self).margin(other)
+  }
+
   if margin >= 0 {
     @margins[course.name] = min(margin, @margin(course) else margin)
   }

@@ -29,6 +29,8 @@ test "a ride from corner to corner fails, though its wheel measured the full dis
 
   tab.click("Ride it again")
   expect tab.texts(css("[aria-current]")) == ["Ride"] and tab.count(css(".nails .sign")) == 0
+  tab.reload()
+  expect tab.is_visible("Measure Harbor Kilometer") and tab.count(css(".best")) == 0
 }
 
 test "a careful ride is certified with no extra counts" {
