@@ -37,6 +37,14 @@ test "a tire that's 20 degrees warmer makes 9 fewer" {
   expect ride_through(straight(), [(300.0, 0.0)], conditions: warm).counts() == 3374
 }
 
+test "the tire warms as she rides, and doesn't cool if she turns back" {
+  // On average it's 10 degrees warmer, so there are 3,383.07 / 1.0013 counts.
+  warming = Conditions { ..cool, end_celsius: 30.0 }
+  expect ride_through(straight(), [(300.0, 0.0)], conditions: warming).counts() == 3378
+  turned_back = ride_through(straight(), [(150.0, 0.0), (30.0, 0.0)], conditions: warming)
+  expect turned_back.celsius().is_near(20.0, 0.02)
+}
+
 test "the counter goes on adding when she doubles back, and a checkpoint is noted only once" {
   ride = ride_through(zigzag(), [
     (100.0, 0.0), (100.0, 60.0), (100.0, 40.0), (100.0, 100.0), (200.0, 100.0),
@@ -51,6 +59,15 @@ test "a count leads back to where it clicked" {
   expect ride.at_count(straight(), 0).point.x == 0.0
   expect ride.at_count(straight(), 1300).point.x.is_near(115.28, 1e-4)
   expect ride.at_count(straight(), 3383).meters.is_near(299.994, 1e-3)
+}
+
+test "a click beside the trail picks the count there, unless it's out of reach" {
+  // 115.28 m is 1,300 counts, and at full speed the trail's samples are about five counts apart.
+  ride = ride_through(straight(), [(300.0, 0.0)])
+  expect ride.count_near(vec2(115.28, 2.9), 3.0) is some(1297..=1302)
+  expect ride.count_near(vec2(115.28, 3.1), 3.0) is none
+  expect ride.count_near(vec2(-1.0, 0.0), 3.0) == 0
+  expect ride.count_near(vec2(301.0, 0.0), 3.0) == 3383
 }
 
 test "every count of every course leads back to where the wheel was" {

@@ -17,6 +17,12 @@ test "cones close half of the road at their corner, and none of it further off" 
   expect coned.room_at(Place { progress: 1.0, offset: 2.0 }).is_near(3.0, 1e-9)
 }
 
+test "the limit itself is allowed, and 2 mm past it isn't" {
+  side = each(-1.0, 1.0)
+  expect not elbow().is_off_limits(Place { progress: 1.0, offset: 5.0 * side })
+  expect elbow().is_off_limits(Place { progress: 1.0, offset: 5.002 * side })
+}
+
 test "a place is found again from its point" (along: u8, across: i8) {
   bent = zigzag()
   place = Place { progress: F64(along) / 255.0 * bent.end(), offset: F64(across) / 18.0 }

@@ -44,6 +44,13 @@ test "the afternoon's warm tire gives a smaller constant" {
   expect survey.counts_due() == 2820
 }
 
+test "she starts where the line does, and can't go on until she's ridden the course" {
+  // The harbor's first bend is to the left, so that's 30 cm from the north curb.
+  survey = survey_at(:riding)
+  expect (survey.ride.now.point - vec2(10.0, 264.8)).length() < 0.001
+  expect not survey.can_go_on()
+}
+
 test "markers go in order, and within the ride" {
   var survey = survey_at(:marking)
   for counts in [0, -5, 2820, 2820, 2000, survey.ride.counts() + 1, 5639] {

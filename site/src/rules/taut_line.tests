@@ -37,6 +37,14 @@ test "the true finish is where the line reaches its distance" {
   expect elbow().slice_at(progress_for(elbow(), 150)).center.y.is_near(62.149, 0.002)
 }
 
+test "on each course, the true finish is the first that would be certified" {
+  course = each(Course.harbor, Course.old_town, Course.park)
+  road = Street(course.plan())
+  progress = progress_for(road, course.meters)
+  expect TautLine(road, progress).millimeters() >= course.meters * 1000
+  expect TautLine(road, progress - 0.0001).millimeters() < course.meters * 1000
+}
+
 test "a finish on the start line makes a line of no length" {
   expect TautLine(elbow(), 0.0).millimeters() == 0
 }
@@ -60,7 +68,10 @@ test "the line is the shortest to every cell of each course, and on or beside ev
   road = Street(each(Course.harbor, Course.old_town, Course.park).plan())
   search = Search(road)
   for cell in 0..road.slices.size - 1 {
-    for along in [0.0, 0.00007, 0.5, 0.99997] { expect_shortest(road, search, F64(cell) + along) }
+    // Just into the first bend, the start and finish are all but parallel, and the ends creep.
+    for along in [0.0, 0.00007, 0.02, 0.5, 0.99997] {
+      expect_shortest(road, search, F64(cell) + along)
+    }
   }
 
   expect_shortest(road, search, road.end())
