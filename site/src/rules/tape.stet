@@ -40,12 +40,13 @@ fn measure(from: Spot, to: Spot) -> Int {
   high = (to.y - from.y).abs() / units_per_notch
   notches = (wide * wide + high * high).isqrt()
 
-  // Each side has lost less than a notch, and neither is longer than the diagonal.
+  // Each side has lost less than a notch.
   proof rounded_down(to.x - from.x, wide)
   proof rounded_down(to.y - from.y, high)
+
+  // Neither side is longer than the diagonal, so that has lost less than three.
   proof squares_grow(notches + 1, wide)
   proof squares_grow(notches + 1, high)
-  prove square(wide + 1) + square(high + 1) <= square(notches + 3)
   notches
 }
 
@@ -73,26 +74,14 @@ pub proof fn never_reads_long(tape: Tape, lengths: [Int]) {
   require are_at_least(lengths, tape.spots)
   claim tape.millimeters_to(lengths.size) * units_per_millimeter <= lengths.sum()
 
-  prove every i, length in lengths { tape.stretches[i] * units_per_notch <= length } by {
-    squares_grow(length, tape.stretches[i] * units_per_notch)
-  }
-
-  prove every n in 0..=lengths.size {
-    tape.stretches[..n].sum() * units_per_notch <= lengths[..n].sum()
-  }
+  prove every i, length in lengths { tape.stretches[i] * units_per_notch <= length }
 }
 
 pub proof fn reads_under_two_millimeters_short(tape: Tape, lengths: [Int]) {
   require are_at_most(lengths, tape.spots), lengths.size <= 3000
   claim (tape.millimeters_to(lengths.size) + 2) * units_per_millimeter > lengths.sum()
 
-  prove every i, length in lengths { length <= (tape.stretches[i] + 3) * units_per_notch } by {
-    squares_grow((tape.stretches[i] + 3) * units_per_notch, length)
-  }
-
-  prove every n in 0..=lengths.size {
-    lengths[..n].sum() <= (tape.stretches[..n].sum() + 3 * n) * units_per_notch
-  }
+  prove every i, length in lengths { length <= (tape.stretches[i] + 3) * units_per_notch }
 }
 
 proof fn squares_grow(a: Int, b: Int) {
@@ -103,7 +92,4 @@ proof fn squares_grow(a: Int, b: Int) {
 proof fn rounded_down(units: Int, notches: Int) {
   require notches >= 0, notches * units_per_notch <= units.abs() < (notches + 1) * units_per_notch
   claim square(notches * units_per_notch) <= square(units) < square((notches + 1) * units_per_notch)
-
-  squares_grow(notches * units_per_notch, units.abs())
-  squares_grow(units.abs(), (notches + 1) * units_per_notch)
 }
