@@ -11,6 +11,10 @@ test "each race ends after its last bend, with road to spare" {
   expect TautLine(road, road.end()).millimeters() > (course.meters + 50) * 1000
 }
 
+test "no course has more cells than the tape's proof covers" {
+  expect Course.all.all(course => Street(course.plan()).roadway.gates.size - 1 <= 3000)
+}
+
 test "the markers end with the finish" {
   expect Course.harbor.markers() == [250, 500, 750, 1000]
   expect Course.old_town.markers() == [500, 1000, 1500]

@@ -114,7 +114,7 @@ spec fn is_section(bend: Lengths, i: Int, made: Report, road: Street, ride: Ride
 }
 
 spec fn at_checkpoint(i: Int, made: Report, road: Street, ride: Ride) -> Lengths {
-  lengths_to(ride.splits[i + 1], made.line.millimeters_to(road.checkpoints()[i]))
+  lengths_to(ride.splits[i + 1], made.line.tape.millimeters_to(road.checkpoints()[i]))
 }
 
 spec fn spans(section: Lengths, from: Lengths, to: Lengths) -> Bool {

@@ -349,3 +349,18 @@ pub proof fn a_certified_line_is_long_enough(survey: Survey, lengths: [Int]) {
     tape.never_reads_long(made.line.tape, lengths)
   }
 }
+
+// Nor does the measuring fail a line that's 2 mm over.
+pub proof fn a_failed_line_is_not_long(survey: Survey, lengths: [Int]) {
+  require lengths.size <= 3000
+  claim if survey.report() is some(made)
+      and made.verdict == :short
+      and lengths.size == made.line.tape.spots.size - 1
+      and tape.are_at_most(lengths, made.line.tape.spots) {
+    lengths.sum() < (survey.course.meters * 1000 + 2) * units_per_millimeter
+  }
+
+  if survey.report() is some(made) and tape.are_at_most(lengths, made.line.tape.spots) {
+    tape.reads_under_two_millimeters_short(made.line.tape, lengths)
+  }
+}
