@@ -24,34 +24,67 @@ so a reload loses it.
 
 ## The rules that it keeps
 
-The rules are in site/src/rules, which has no vars or views.
+The rules are in site/src/rules, which has no vars or views. Each proof is about calls that return.
+That the page never panics is only tested.
 
-**Readings are whole numbers, and the sections add up exactly.** It's proved that readings never go
-down, that each section is the difference of two readings, and that the sections add up to the last
-reading less the first. A finished ride's last reading is proved to be the counter's. That the
-counter turns by the right amount for each meter is only tested.
+### Readings are whole numbers, and the sections add up exactly
 
-**The reference line never leaves the permitted roadway,** which ends 30 cm from any curb or cone.
-It's proved, in exact whole numbers, that every point of the line is in one of the roadway's cells.
-That rests on the cells' being convex, which is checked whenever a street is built. It's only tested
-that the cells match the street's plan, and that the line is the *shortest*: it agrees with a slow
-search to 4 mm, and with lengths worked out by hand.
+- **Proved:** Readings never go down, and riding on never changes one. Each section is the
+  difference of two readings, and the sections add up to the last reading less the first. There's a
+  reading for the start and for each checkpoint, and a finished ride's last one is the counter's.
+- **Only tested:** The counter turns by the right amount for each meter, as the tire warms.
 
-**A course fails if that line is shorter than the advertised distance,** whatever the ride measured.
-It's proved that the verdict is a failure exactly when the line's measured length is under the
-distance that the last nail stands for, and that the report's rounded length never says otherwise.
-Measuring the line, which is done in floats and rounded down to a millimeter, is only tested. So are
-that it ends where the finish was put, and that the last nail stands for the race's distance.
+### The reference line never leaves the permitted roadway
 
-These are proved too:
+The roadway is a row of four-sided cells, which end 30 cm from the curbs and cones as they're drawn.
+So a bend is made of short straight pieces, on the map and in the measuring alike.
 
-- The debrief's gains and losses add up to the line's length, to the centimeter. That each is put
-  down to the right bend or cause is only tested.
-- A calibration's constant, the safety factor and the counts for a distance are each rounded up, by
-  less than one.
-- A saved best is never a negative margin.
+- **Proved,** in exact whole numbers: Every point of the line is in one of the cells. It starts on
+  the start line, goes through each cell in turn, and ends on its finish line. It's also proved that
+  the cells' corners are the street's limits, to the nearest millimeter.
+- **Checked at run time,** whenever a street is built: The cells are convex, which the proof needs.
+- **Only tested:** The limits match each course's plan, to 1 mm. The line is the *shortest*: it
+  agrees with lengths worked out by hand, and with a slow search to 4 mm, for finishes in every cell
+  of every course.
 
-The bicycle, the order of the stages and all that the page shows are only tested.
+### A course fails if that line is shorter than the advertised distance
+
+- **Proved:** The debrief always has a report. Its verdict is a failure exactly when the line's
+  measured length is under the course's advertised distance, whatever the ride measured. That line
+  is on the course's own road, and ends at the place that the ride gives for the finish nail's
+  count, to a ten-thousandth of a cell. The report's rounded length never contradicts the verdict.
+- **Proved:** The measured length is never more than the line's true length, so a certified line is
+  truly long enough. It's less than 2 mm under, for a line of up to 3,000 cells. The longest course
+  has about 500.
+- **Only tested:** The place that the ride gives for a count is where the wheel was. That's worked
+  out in floats, and agrees to 3 mm with a separate track of the wheel, at every count of every
+  course, on rides that keep to the middle, cross the curbs and double back.
+
+### The debrief accounts for every centimeter
+
+- **Proved:** The gains and losses add up to the line's length. Each bend's figures are the lengths
+  of the line and of the recorded ride between that bend's own checkpoints. The safety factor, the
+  placing of the finish and the tire each get just their own part.
+- **Only tested:** The ride's recorded meters, and the lengths to the markers before the finish.
+  Every bend of every course, and 399 markers along each, agree to 1.6 cm with the wheel's track and
+  the slow search. Where the finish should have been is only tested too.
+
+### The day's work
+
+These are proved:
+
+- The constant is the morning's, the afternoon's or their average, as she chose, with the safety
+  factor only if she asked for it. A calibration's constant, the average, the safety factor and the
+  counts for a distance are each rounded up, by less than one.
+- Going on moves one stage, and marking comes only after a finished ride and two rides of each
+  calibration. The ride that's judged is the one that she rode. Riding again keeps the morning's
+  calibration, and clears the afternoon's and the nails.
+- While she's marking and a marker is due, a nail is accepted exactly when it's past the one before
+  and within the ride. The nails are the course's markers in turn, and none moves in the debrief.
+- A course's best is the closest certified result that was entered, and never a short one. Entering
+  it and saving it in the browser are only tested.
+
+The bicycle and all that the page shows are only tested. The page tests ride Harbor Kilometer alone.
 
 ## What the brief left open
 
@@ -59,7 +92,8 @@ The bicycle, the order of the stages and all that the page shows are only tested
   lines. The other markers are measured along the string.
 - The bicycle follows a curb that it brushes, but can be steered over it. Cutting a corner is how a
   course gains meters. It's shown in red, and doesn't fail the course.
-- Each bend's section runs from the middle of the straight before it to the middle of the one after.
+- Each bend's section runs from the middle of the straight before it to the middle of the one after,
+  to within 2.5 m. A bend that begins after the finish has no section.
 - A course that passes is "spot on" within 0.3% of its distance, and "safely long" within 1%.
 - Each course's weather is always the same, and time is compressed.
 
