@@ -93,7 +93,7 @@ The bicycle and all that the page shows are only tested. The page tests ride Har
 - The bicycle follows a curb that it brushes, but can be steered over it. Cutting a corner is how a
   course gains meters. It's shown in red, and doesn't fail the course.
 - Each bend's section runs from the middle of the straight before it to the middle of the one after,
-  to within 2.5 m. A bend that begins after the finish has no section.
+  to within 2.5 m. The last section ends at the finish, and any bends beyond it are left out.
 - A course that passes is "spot on" within 0.3% of its distance, and "safely long" within 1%.
 - Each course's weather is always the same, and time is compressed.
 

@@ -96,7 +96,12 @@ pub fn Ride.celsius(self) -> F64 {
   mix(@conditions.start_celsius, @conditions.end_celsius, @part_done)
 }
 
-pub fn Ride.counts(self) -> Int { @counter.reading() - @logbook.first() }
+pub fn Ride.counts(self) -> Int {
+  claim @logbook.readings[0] + result == @counter.reading()
+  claim if @is_finished { result == @logbook.sections().sum() }
+
+  @counter.reading() - @logbook.first()
+}
 
 // Returns false if the bicycle has come to rest.
 pub fn Ride.advance(edit self, road: Street, steering: Steering, seconds: F64) -> Bool {

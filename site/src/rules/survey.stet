@@ -117,7 +117,14 @@ pub fn Survey.advance(edit self, steering: Steering, seconds: F64) -> Bool {
   // A calibration ride is written on its own stage's page, and a finished course ride is final.
   claim @stage == :morning or @morning == old @morning
   claim @stage == :afternoon or @afternoon == old @afternoon
-  claim if @stage is :marking | :debrief { identical(self, old self) }
+  claim if old (@ride.is_finished and @stage is not (:morning | :afternoon)) {
+    identical(self, old self)
+  }
+
+  claim identical(@course_ride, old @course_ride)
+  claim if @stage == :riding {
+    @ride.logbook.readings.starts_with(old @ride.logbook.readings)
+  }
 
   if not @can_ride() { return false }
   is_moving = @ride.advance(@road, steering, seconds)
