@@ -61,6 +61,16 @@ test "markers go in order, and within the ride" {
   expect survey.report() is none and not survey.can_go_on()
 }
 
+test "a safety factor that's asked for after the finish is nailed gets no credit" {
+  var survey = survey_at(:marking)
+  survey.choose(Method { has_safety_factor: false })
+  while survey.counts_due() is some(due) { survey.place_marker(due) }
+  survey.choose(Method { has_safety_factor: true })
+  survey.go_on()
+  found = survey.report() else panic("there's no report")
+  expect (found.safety, found.placing) == (0, 0)
+}
+
 test "a nail where a straight meets a bend is measured where its pin is drawn" {
   (course, counts) = each((Course.harbor, 2062), (Course.old_town, 3136))
   survey = survey_at(:marking, course: course)
