@@ -42,6 +42,7 @@ pub type Survey {
   pub readonly nails: List<Nail> = [],
   course_ride: Ride? = none,
   is_outward: Bool = true,
+  last_nailed_with: ProofOnly<Method> = proof_only(Method {}),
 }
   claim every i in 1..@nails.size { @nails[i - 1].counts < @nails[i].counts }
   // She calibrates on the straight, and does all else on her own course.
@@ -73,6 +74,8 @@ pub type Survey {
       and nail.meters <= @course.meters
       and 0 < nail.counts <= @ride.counts()
   }
+  // The debrief explains the finish by the method that she nailed it with.
+  claim if @nails.last()?.meters == @course.meters { @method == @last_nailed_with }
 
 pub fn Survey.new(course: Course) -> Survey {
   claim result.course == course and result.stage == :morning
@@ -298,15 +301,18 @@ pub fn Survey.place_marker(edit self, counts: Int) {
   spec is_allowed = old (@stage == :marking
       and (@nails.last()?.counts else 0) < counts <= @ride.counts())
     and meters_due <= old @course.meters
-  claim identical(self, Survey { ..old self, nails: @nails })
+  claim identical(self, Survey { ..old self, nails: @nails, last_nailed_with: @last_nailed_with })
   claim if is_allowed {
-    @nails == old @nails + [Nail { meters: meters_due, counts }]
+    @nails == old @nails + [Nail { meters: meters_due, counts }] and @last_nailed_with == @method
   } else {
-    @nails == old @nails
+    identical(self, old self)
   }
 
   meters = @next_marker() else return
-  if @stage == :marking and @refusal(counts) is none { @nails.push(Nail { meters, counts }) }
+  if @stage == :marking and @refusal(counts) is none {
+    @last_nailed_with = proof_only(@method)
+    @nails.push(Nail { meters, counts })
+  }
 }
 
 pub fn Survey.pull_up_marker(edit self) {
