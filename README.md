@@ -75,7 +75,8 @@ These are proved:
 
 - The constant is the morning's, the afternoon's or their average, as she chose, with the safety
   factor only if she asked for it. A calibration's constant, the average, the safety factor and the
-  counts for a distance are each rounded up, by less than one.
+  counts for a distance are each rounded up, by less than one. The debrief uses the choices that
+  she nailed the finish with, which can't be changed while that nail is in.
 - Going on moves one stage, and marking comes only after a finished ride and two rides of each
   calibration. The ride that's judged is the one that she rode. Riding again keeps the morning's
   calibration, and clears the afternoon's and the nails.

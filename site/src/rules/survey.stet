@@ -268,13 +268,14 @@ pub fn Survey.constants(self) -> Constants? {
   }
 }
 
-pub fn Survey.choose(edit self, method: Method) {
-  claim identical(
-    self,
-    if old @stage == :marking { Survey { ..old self, method } } else { old self },
-  )
+// A new method moves no nail, so once the finish is in, it's too late for one.
+pub fn Survey.can_choose(self) -> Bool { @stage == :marking and @next_marker() is not none }
 
-  if @stage == :marking { @method = method }
+pub fn Survey.choose(edit self, method: Method) {
+  spec is_allowed = old (@stage == :marking and @nails.last()?.meters != @course.meters)
+  claim identical(self, if is_allowed { Survey { ..old self, method } } else { old self })
+
+  if @can_choose() { @method = method }
 }
 
 // The distance of the first marker that hasn't been placed.

@@ -15,7 +15,10 @@ pub view MarkingPage() {
   if session.day.next_marker() is some(distance) {
     <NextMarker distance={distance} constants={constants}/>
   } else {
-    <p>"Once the line is pulled, there’s no moving the nails."</p>
+    <p>
+      "To change your constant, undo the finish. "
+      "Once the line is pulled, there’s no moving the nails."
+    </p>
   }
   <ul class="nails" aria-label="Nails so far">
     for nail in session.day.nails key nail.meters {
@@ -59,6 +62,7 @@ view MethodChoice() {
           name="basis"
           aria-label={basis.label}
           checked={basis == method.basis}
+          disabled={not session.day.can_choose()}
           on.change={session.choose(Method { ..method, basis })}
         />
         <span>
@@ -71,6 +75,7 @@ view MethodChoice() {
     <input
       type="checkbox"
       checked={method.has_safety_factor}
+      disabled={not session.day.can_choose()}
       on.change={session.choose(Method { ..method, has_safety_factor: checked })}
     />
     "Add the 0.1% safety factor"

@@ -73,7 +73,9 @@ fn nails_go_in_and_come_out(tab: BrowserTab) {
     == ["250 m at 2,825", "500 m at 5,638", "750 m at 8,452", "Finish at 11,266"]
   expect tab.texts(css(".nails .sign")) == ["250 m", "500 m", "750 m", "Finish"]
   expect tab.is_enabled("Pull the line taut")
+  expect tab.is_disabled("Morning") and tab.is_disabled("Add the 0.1% safety factor")
 
   tab.click("Undo a nail")
   expect tab.is_visible("Nail the finish") and tab.is_disabled("Pull the line taut")
+  expect tab.is_enabled("Morning") and tab.is_enabled("Add the 0.1% safety factor")
 }
