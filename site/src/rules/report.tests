@@ -43,6 +43,14 @@ test "one count can decide it" {
   expect is_about(report_at(ride, enough).placing, 2367 - 33)
 }
 
+test "a course that's shown as exactly 0.3% or 1% long gets the better grade" {
+  // These lines are 180.543 m and 171.703 m.
+  (meters, counts, length, grade) =
+    each((180, 2191, 18_054, Verdict.spot_on), (170, 2072, 17_170, Verdict.safe))
+  report = Report(zigzag(), down_the_middle(), [Nail { meters, counts }], constants)
+  expect report.length == length and report.verdict == grade
+}
+
 test "a ride over the sidewalks measures less than the distance, and the course passes" {
   corners = [
     (87.0, 4.9), (87.5, 7.3), (90.0, 7.4), (92.6, 9.5), (107.4, 90.0), (107.4, 91.0), (110.0, 92.6),
