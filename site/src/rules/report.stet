@@ -35,6 +35,9 @@ pub type Report {
   claim @verdict == judge(@line.millimeters(), @advertised_meters)
   // The length that's shown never contradicts the verdict.
   claim (@verdict == :short) == (@length < @advertised_meters * 100)
+  claim (@verdict == :spot_on)
+    == (@advertised_meters * 1000 <= @length * 10 <= @advertised_meters * 1003)
+  claim (@verdict == :generous) == (@verdict != :short and @length > @advertised_meters * 101)
   claim @length * 10 <= @line.millimeters() < (@length + 1) * 10
   // Every centimeter of the difference is accounted for.
   claim @length == @advertised_meters * 100 + @safety + @placing + @tire + @bends.sum(gained)
