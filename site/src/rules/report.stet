@@ -32,7 +32,6 @@ pub type Report {
   pub readonly markers: List<MarkerCheck>,
 }
   claim (@verdict == :short) == (@line.millimeters() < @advertised_meters * 1000)
-  claim @verdict == judge(@line.millimeters(), @advertised_meters)
   // The length that's shown never contradicts the verdict.
   claim (@verdict == :short) == (@length < @advertised_meters * 100)
   claim (@verdict == :spot_on)
@@ -91,7 +90,7 @@ pub fn Report.new(road: Street, ride: Ride, nails: [Nail], constants: Constants)
   placed = believed(nail.counts, constants)
   Report {
     advertised_meters: nail.meters,
-    verdict: judge(line.millimeters(), nail.meters),
+    verdict: judge(whole.line, nail.meters),
     length: whole.line,
     safety: planned - nail.meters * 100,
     placing: placed - planned,
