@@ -1,4 +1,5 @@
 import vectors { vec2 }
+import ./courses { Course }
 import ./fixtures { elbow }
 
 fn ridden_to(road: Street, x: F64, y: F64) -> Bike {
@@ -22,6 +23,18 @@ test "a target just past the curb leaves it on the limit" {
 test "steering squarely at the curb mounts it, as far as the wall" {
   bike = ridden_to(elbow(), 5.0, 40.0)
   expect bike.position.y.is_near(7.5, 1e-9) and elbow().is_off_limits(bike.place)
+}
+
+fn leaves_the_road(road: Street, from: Place, target: Point) -> Bool {
+  var bike = Bike(road, from)
+  while bike.step(road, :toward(target), 28.0, 0.01) and not road.is_off_limits(bike.place) {}
+  road.is_off_limits(bike.place)
+}
+
+test "a target on the road beyond a sharp corner doesn't take it over the cones" {
+  // This is 59 m away, on the far side of North Wall.
+  from = Place { progress: 208.0, offset: -1.0 }
+  expect not leaves_the_road(Street(Course.old_town.plan()), from, vec2(237.1, 73.9))
 }
 
 test "it can't back out of the start" {
