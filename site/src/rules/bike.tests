@@ -37,6 +37,26 @@ test "a target on the road beyond a sharp corner doesn't take it over the cones"
   expect not leaves_the_road(Street(Course.old_town.plan()), from, vec2(237.1, 73.9))
 }
 
+fn on_the_road(road: Street, progress: F64, across: u8) -> Place {
+  slice = road.slice_at(progress)
+  Place { progress, offset: plan.mix(slice.left_limit, slice.right_limit, F64(across) / 255.0) }
+}
+
+test "no target on the road takes it off the road" (
+  course: Course,
+  from_side: u8,
+  to_side: u8,
+  along: u8,
+  slices_on: i8,
+) {
+  road = Street(course.plan())
+  for part in 0..8 {
+    progress = (F64(part) + F64(along) / 255.0) / 8.0 * road.end()
+    target = on_the_road(road, (progress + F64(slices_on)).clamp(0.0, road.end()), to_side)
+    expect not leaves_the_road(road, on_the_road(road, progress, from_side), road.point_at(target))
+  }
+}
+
 test "it can't back out of the start" {
   expect ridden_to(elbow(), -30.0, 0.0).position.x.is_near(0.0, 1e-9)
 }
