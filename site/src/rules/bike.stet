@@ -69,8 +69,10 @@ pub fn Bike.step(
   @roll(road, @speed * seconds, may_hop)
 }
 
+// Most targets are on her own stretch of road, which is much quicker to look along.
 fn Bike.is_worth_a_hop(self, road: Street, target: Point) -> Bool {
   road.room_at(road.place_of(target, @place)) < -hop_meters
+    and road.room_at(road.nearest_place(target)) < -hop_meters
 }
 
 // Turns toward the target, and gives the speed to approach it at.

@@ -110,6 +110,17 @@ pub fn Street.place_of(self, point: Point, near: Place) -> Place {
   Place { progress, offset: (point - slice.center).dot(slice.right) / slice.right.length_squared() }
 }
 
+// This searches the whole street, so it finds a point beyond a sharp bend, where that walk stops.
+pub fn Street.nearest_place(self, point: Point) -> Place {
+  var nearest = 0, least = F64.infinity()
+  for i, slice in @slices {
+    squared = (slice.center - point).length_squared()
+    if squared < least { (nearest, least) = (i, squared) }
+  }
+
+  @place_of(point, Place { progress: F64(nearest), offset: 0.0 })
+}
+
 fn Street.meters_past(self, slice: Int, point: Point) -> F64 {
   (point - @slices[slice].center).dot(@slices[slice].forward())
 }
