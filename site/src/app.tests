@@ -38,6 +38,14 @@ test "leaving asks only if there are readings to lose, and the next course start
   expect tab.is_visible("No rides yet.") and reading(tab) == 104_000
 }
 
+test "a reload asks before it loses a reading" {
+  set_time_limit(2m)
+  tab = open_course()
+  ride_straight(tab)
+  tab.reload()
+  expect tab.browser_messages() == ["Leave site?"]
+}
+
 test "clicking about at random breaks nothing" {
   set_time_limit(5m)
   tab = open_course()
