@@ -20,7 +20,7 @@ experimental, and has been tried only in Chromium.
    or lost at each bend, and where the finish should have been.
 
 The browser keeps your closest certified result on each course. A day that's under way isn't saved,
-so a reload loses it.
+so the browser asks before a reload or a closed tab loses its readings.
 
 ## The rules that it keeps
 

@@ -46,6 +46,18 @@ test "a reload asks before it loses a reading" {
   expect tab.browser_messages() == ["Leave site?"]
 }
 
+test "a reload doesn't ask before the first reading, or once she's left the course" {
+  set_time_limit(2m)
+  tab = open_course()
+  tab.reload()
+  tab.click("Measure Harbor Kilometer")
+  ride_straight(tab)
+  tab.click("All courses")
+  tab.click("Leave")
+  tab.reload()
+  expect tab.browser_messages().is_empty()
+}
+
 test "clicking about at random breaks nothing" {
   set_time_limit(5m)
   tab = open_course()

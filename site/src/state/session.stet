@@ -1,4 +1,5 @@
 // The survey that's under way.
+import router
 import widgets/dialog
 import ../rules/bike { Steering }
 import ../rules/calibration { Method }
@@ -34,6 +35,13 @@ pub fn leave() {
 
   @is_open = false
   handlebars.let_go()
+}
+
+// The day isn't saved, so the browser has to ask too.
+task guard_the_readings {
+  run while @is_open and @day.is_under_way()
+
+  await router.ask_before_leaving("Leave this course? Your readings will be lost.")
 }
 
 // Returns false if the bicycle has come to rest.
