@@ -27,6 +27,14 @@ test "a fifth ride needs one of the four struck out" {
   expect tab.is_enabled("Ride straight to the far nail")
 }
 
+test "a double click strikes out only the ride that it's on" {
+  set_time_limit(2m)
+  tab = open_course()
+  for _ in 0..3 { ride_straight(tab) }
+  tab.double_click("Strike out Ride 1")
+  expect tab.texts(css(".readings td:nth-child(2)")) == ["107,382", "110,764"]
+}
+
 test "a crooked ride is pointed out until it's struck out" {
   set_time_limit(2m)
   tab = open_course()
