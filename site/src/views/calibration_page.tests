@@ -31,8 +31,13 @@ test "a double click strikes out only the ride that it's on" {
   set_time_limit(2m)
   tab = open_course()
   for _ in 0..3 { ride_straight(tab) }
-  tab.double_click("Strike out Ride 1")
-  expect tab.texts(css(".readings td:nth-child(2)")) == ["107,382", "110,764"]
+  starts = css(".readings td:nth-child(2)")
+  for index in 0..4 {
+    ride_straight(tab)
+    before = tab.texts(starts)
+    tab.double_click("Strike out Ride {index + 1}")
+    expect before.size == 4 and tab.texts(starts) == before[..index] + before[index + 1..]
+  }
 }
 
 test "a crooked ride is pointed out until it's struck out" {
