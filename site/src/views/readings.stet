@@ -14,7 +14,8 @@ pub view Readings(
   can_strike: Bool = false,
   on.strike: Size,
 ) {
-  live table = data_table.table(entries, entry => entry.name, columns(heading, can_strike))
+  // A name passes to the next ride when one is struck out, so a row is known by its first reading.
+  live table = data_table.table(entries, entry => "{entry.from}", columns(heading, can_strike))
 
   if entries.is_empty() {
     <p class="blank">{empty}</p>
