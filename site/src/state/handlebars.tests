@@ -1,5 +1,5 @@
 import test_tabs { BrowserTab, css, wait }
-import ../steps { click_map, open_course, reading }
+import ../steps { click_map, number, open_course, reading }
 
 with test_tabs
 
@@ -18,6 +18,26 @@ test "a click rides to that point, and the counter shows how far it was" {
 
   // 50 m is 563.8 counts, and she stops up to 15 cm before her target.
   expect 104_562 <= reading(tab) <= 104_563 and is_still(tab)
+}
+
+fn west_edge(tab: BrowserTab) -> F64 { number(tab.attribute("Map", "viewBox") else "") }
+
+test "a click that trembles keeps its aim, though the map slides beneath it" {
+  set_time_limit(2m)
+  tab = open_course()
+  click_map(tab, 90.0, 0.0)
+  wait(800ms)
+  before = west_edge(tab)
+  tab.point_at("Map", 100.0, 0.0)
+  tab.pointer_down()
+  wait(100ms)
+  slid = west_edge(tab) - before
+  tab.point_at("Map", 100.0 + slid, 0.2)
+  tab.pointer_up()
+  wait(5s)
+
+  // 100 m is 1,127.5 counts.
+  expect slid > 1.0 and 105_125 <= reading(tab) <= 105_127
 }
 
 test "a held pointer leads her on past the point that was first under it" {
