@@ -30,9 +30,11 @@ test "a click that trembles keeps its aim, though the map slides beneath it" {
   before = west_edge(tab)
   tab.point_at("Map", 100.0, 0.0)
   tab.pointer_down()
-  wait(100ms)
+  wait(each(100ms, 200ms))
   slid = west_edge(tab) - before
-  tab.point_at("Map", 100.0 + slid, 0.2)
+
+  // These are about one pixel, and about twelve.
+  tab.point_at("Map", 100.0 + slid, each(0.2, -2.0))
   tab.pointer_up()
   wait(5s)
 
@@ -47,6 +49,18 @@ test "a held pointer leads her on past the point that was first under it" {
   tab.pointer_down()
   wait(3s)
   expect reading(tab) > 105_000
+}
+
+test "a held pointer that's moved leads her to the side" {
+  set_time_limit(2m)
+  tab = open_course()
+  tab.point_at("Map", 30.0, 0.0)
+  tab.pointer_down()
+  tab.point_at("Map", 30.0, 3.0)
+  wait(1s)
+  expect number(
+    (tab.attribute(css(".rider"), "transform") else "").split(' ').list()[1].replace(")", "")
+  ) > 1.0
 }
 
 test "a key pedals only while it's down" {
