@@ -26,7 +26,7 @@ pub fn press(pixel: Point) {
 }
 
 pub fn drag(pixel: Point) {
-  if @held_pixel is not none { press(pixel) }
+  if @held_pixel is not none { @held_pixel = pixel }
 }
 
 pub fn lift() { @held_pixel = none }
