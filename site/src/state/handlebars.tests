@@ -99,6 +99,23 @@ test "a touch that's interrupted stops her" {
   expect is_still(tab) and reading(tab) > 104_000
 }
 
+fn meters_across(tab: BrowserTab) -> F64 {
+  number((tab.attribute("Map", "viewBox") else "").split(' ').list()[2])
+}
+
+test "a pinch zooms the map, and she rides nowhere" {
+  set_time_limit(2m)
+  tab = open_course()
+  before = meters_across(tab)
+  tab.finger_down("Map", 30.0, -10.0)
+  tab.finger_down("Map", 30.0, 10.0, finger: 2)
+  tab.finger_move("Map", 30.0, 30.0, finger: 2)
+  tab.finger_up(finger: 2)
+  tab.finger_up()
+  wait(3s)
+  expect reading(tab) == 104_000 and (before / meters_across(tab)).is_near(2.0, 0.05)
+}
+
 test "a click still lands where it's aimed after zooming in" {
   set_time_limit(2m)
   tab = open_course()
