@@ -109,11 +109,21 @@ test "a pinch zooms the map, and she rides nowhere" {
   before = meters_across(tab)
   tab.finger_down("Map", 30.0, -10.0)
   tab.finger_down("Map", 30.0, 10.0, finger: 2)
-  tab.finger_move("Map", 30.0, 30.0, finger: 2)
-  tab.finger_up(finger: 2)
+  zoom = each(2.0, 0.6)
+  tab.finger_move("Map", 30.0, 20.0 * zoom - 10.0, finger: 2)
+
+  // The finger that's left behind doesn't steer either.
+  (lifted, left) = each((1, 2), (2, 1))
+  tab.finger_up(finger: lifted)
+  tab.finger_move("Map", 40.0, 0.0, finger: left)
+  wait(1s)
+  tab.finger_up(finger: left)
+  wait(2s)
+  expect reading(tab) == 104_000 and (before / meters_across(tab)).is_near(zoom, 0.05)
+
+  tab.finger_down("Map", 20.0, 0.0)
   tab.finger_up()
-  wait(3s)
-  expect reading(tab) == 104_000 and (before / meters_across(tab)).is_near(2.0, 0.05)
+  expect not is_still(tab)
 }
 
 test "a click still lands where it's aimed after zooming in" {
