@@ -12,7 +12,7 @@ experimental, and has been tried only in Chromium.
 
 1. **Calibrate.** Ride a 300 m straight two to four times, to learn your counts per kilometer.
 2. **Ride** the shortest line that a runner could take. Click the map to ride to a spot, or hold to
-   lead the bicycle. Or use the arrow keys, or W, A, S and D.
+   lead the bicycle. Or use the arrow keys, or W, A, S and D. A pinch stops it, and zooms.
 3. **Recalibrate,** now that the day has warmed the tire.
 4. **Mark.** Choose a constant, add counts for any meters you wasted, and nail down the markers and
    the finish.

@@ -32,6 +32,13 @@ pub view FieldMap() {
     })
   }
 
+  // A pointer that led her to the end of the ride mustn't go on to drag the map.
+  task forget_pointers {
+    restart on viewport.is_following()
+
+    @pointers = gestures.Pointers()
+  }
+
   <div class="frame">
     <svg
       id="map"
@@ -84,10 +91,13 @@ fn reading() -> Int? {
 
 fn press(event: PointerEvent) {
   if event.button != 0 { return }
-  if session.day.can_ride() {
+  @pointers.press(event)
+
+  // A second finger makes it a pinch, which only zooms.
+  if @pointers.count() > 1 {
+    handlebars.let_go()
+  } else if session.day.can_ride() {
     handlebars.press(vec2(event.x, event.y))
-  } else {
-    @pointers.press(event)
   }
 }
 
