@@ -85,7 +85,8 @@ These are proved:
 - A course's best is the closest certified result that was entered, and never a short one. Entering
   it and saving it in the browser are only tested.
 
-The bicycle and all that the page shows are only tested. The page tests ride Harbor Kilometer alone.
+The bicycle and all that the page shows are only tested. The page tests work a whole day on each
+course, but read back the debrief's map only on Harbor Kilometer.
 
 ## What the brief left open
 

@@ -72,15 +72,27 @@ pub fn ride_harbor_tightly(tab: BrowserTab) {
   }
 }
 
-// Goes from the end of the harbor's ride to its debrief, with one click too many at the end.
-pub fn finish_the_day(tab: BrowserTab, extra: Int = 0) {
+// Rides near the middle of any course, and stops about 20 m before the end of its street.
+pub fn ride_almost_all_of(tab: BrowserTab, course: Course) {
+  road = Street(course.plan())
+  last = road.slices.size - 5
+  var from = road.slices[0].center
+  for i, slice in road.slices[..last + 1] {
+    if (slice.center - from).length() > 40.0 or road.bends.any(bend => bend.apex() == i) or i == last {
+      from = slice.center
+      click_map(tab, from.x, from.y)
+      wait(3s)
+    }
+  }
+}
+
+// Goes from the end of a ride to its debrief, with one click too many at the end.
+pub fn finish_the_day(tab: BrowserTab, extra: Int = 0, markers: List<Int> = [250, 500, 750]) {
   tab.click("Go and recalibrate")
   calibrate(tab, "Mark the course")
   tab.type("Extra counts", "{extra}")
-  for name in ["250 m marker", "500 m marker", "750 m marker", "finish"] {
-    tab.click("Nail the {name}")
-  }
-
+  for distance in markers { tab.click("Nail the {distance.with_commas()} m marker") }
+  tab.click("Nail the finish")
   tab.double_click("Pull the line taut")
   wait(4s)
 }

@@ -1,7 +1,11 @@
 import test_tabs { BrowserTab, css, wait }
 import vectors { vec2 }
+import ../rules/courses { Course }
 import ../rules/plan { Point }
-import ../steps { calibrate, finish_the_day, number, open_course, ride_harbor, ride_harbor_tightly }
+import ../steps {
+  calibrate, finish_the_day, number, open_course, ride_almost_all_of, ride_harbor,
+  ride_harbor_tightly,
+}
 
 with test_tabs
 
@@ -52,16 +56,32 @@ test "a careful ride is certified with no extra counts" {
   expect tab.count(css(".best")) == 1
 }
 
-fn the_figures_agree(tab: BrowserTab) {
+test "a day on each of the longer courses ends in a debrief that adds up" {
+  set_time_limit(10m)
+  course = each(Course.old_town, Course.park)
+  tab = open_course(title: course.title)
+  calibrate(tab, "Go to the start")
+  ride_almost_all_of(tab, course)
+  tab.key_down("up")
+  wait(3s)
+  tab.key_up("up")
+  finish_the_day(tab, markers: [500, 1000, 1500].filter(distance => distance < course.meters))
+
+  expect tab.texts(css(".certificate h2")) == ["Failed: a short course"]
+  the_figures_agree(tab, course: course)
+}
+
+fn the_figures_agree(tab: BrowserTab, course: Course = :harbor) {
   (ledger, length) = (figures(tab, ".ledger dd"), figures(tab, ".length")[0])
   expect ledger[5] == length and ledger[..5].sum().is_near(length, 1e-6)
-  expect figures(tab, ".markers dd")[3] == length
-  side = if length < 1000.0 { "under" } else { "over" }
-  expect tab.has_text(css(".certificate"), "is {(length - 1000.0).abs().to_fixed(2)} m {side} ")
+  expect figures(tab, ".markers dd")[course.markers().size - 1] == length
+  margin = length - F64(course.meters)
+  side = if margin < 0.0 { "under" } else { "over" }
+  expect tab.has_text(css(".certificate"), "is {margin.abs().to_fixed(2)} m {side} ")
 
   (ridden, line) = (figures(tab, ".bends td:nth-child(2)"), figures(tab, ".bends td:nth-child(3)"))
   gains = figures(tab, ".bends strong")
-  expect gains.size == 9
+  expect gains.size == course.plan().corners.size
     and gains.sum().is_near(ledger[4], 1e-6)
     and line.sum().is_near(length, 1e-6)
   for i, gained in gains { expect gained.is_near(line[i] - ridden[i], 1e-6) }
