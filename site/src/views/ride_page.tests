@@ -1,5 +1,7 @@
 import test_tabs { css, wait }
-import ../steps { calibrate, click_map, number, open_course, reading, ride_harbor, rows }
+import ../steps {
+  calibrate, click_map, number, open_course, reading, ride_almost_all_of, ride_harbor, rows,
+}
 
 with test_tabs
 
@@ -22,6 +24,22 @@ test "the sections that are shown add up to what the counter moved" {
   expect tab.texts(css(".celsius")) == ["23 °C"]
   expect tab.has_text("Notebook", "It’s 12 degrees warmer")
     and tab.has_text("Notebook", "was 11,274 counts")
+}
+
+test "whatever she's still holding at the end of the ride, she's shown the whole course" {
+  set_time_limit(5m)
+  tab = open_course()
+  calibrate(tab, "Go to the start")
+  ride_almost_all_of(tab, :harbor)
+  tab.key_down("up")
+  wait(3s)
+  tab.key_repeat("up")
+  expect tab.is_visible("That’s the ride done") and not tab.is_visible("Whole course")
+
+  // A new press does move the map.
+  tab.key_up("up")
+  tab.press_in("Map", "up")
+  expect tab.is_visible("Whole course")
 }
 
 test "the dashboard says how far off the edge is, and when she's over it" {
