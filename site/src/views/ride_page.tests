@@ -31,13 +31,18 @@ test "whatever she's still holding at the end of the ride, she's shown the whole
   tab = open_course()
   calibrate(tab, "Go to the start")
   ride_almost_all_of(tab, :harbor)
-  tab.key_down("up")
+  arrows = ["down", "left", "right", "up"]
+  for key in arrows { tab.key_down(key) }
+  tab.point_at("Map", 445.0, 100.0)
+  tab.pointer_down()
   wait(3s)
-  tab.key_repeat("up")
+  for key in arrows { tab.key_repeat(key) }
+  tab.point_at("Map", 400.0, 150.0)
   expect tab.is_visible("That’s the ride done") and not tab.is_visible("Whole course")
 
   // A new press does move the map.
-  tab.key_up("up")
+  for key in arrows { tab.key_up(key) }
+  tab.pointer_up()
   tab.press_in("Map", "up")
   expect tab.is_visible("Whole course")
 }
