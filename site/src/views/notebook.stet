@@ -7,7 +7,8 @@ import ./ride_page { RidePage }
 
 pub view Notebook() {
   // Each new page starts at its top and takes the focus, so that a screen reader reads it out.
-  <section class="notebook" aria-label="Notebook" tabindex="-1" autofocus key={session.day.stage}>
+  // The end of the ride is one too, which keeps an arrow that's still held from panning the map.
+  <section class="notebook" aria-label="Notebook" tabindex="-1" autofocus key={(session.day.stage, session.day.ride.is_finished)}>
     match session.day.stage {
       :morning | :afternoon => <CalibrationPage/>
       :riding => <RidePage/>
