@@ -14,3 +14,9 @@ test "a fitted box has a margin on its tighter side" {
   fitted = fitting((vec2(0.0, 0.0), vec2(304.0, 100.0)), size)
   expect fitted == Camera { center: vec2(152.0, 50.0), scale: 2.0 }
 }
+
+test "zooming out from the whole of Heron Park on a small phone doesn't zoom in" {
+  phone = vec2(320.0, 310.0)
+  whole = fitting((vec2(10.0, 0.0), vec2(680.0, 430.0)), phone)
+  expect whole.moved(Motion { x: 160.0, y: 155.0, scale: 1.0 / 1.5 }, phone).scale <= whole.scale
+}
