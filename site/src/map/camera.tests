@@ -20,3 +20,10 @@ test "zooming out from the whole of Heron Park on a small phone doesn't zoom in"
   whole = fitting((vec2(10.0, 0.0), vec2(680.0, 430.0)), phone)
   expect whole.moved(Motion { x: 160.0, y: 155.0, scale: 1.0 / 1.5 }, phone).scale <= whole.scale
 }
+
+test "a gesture never zooms the wrong way, or further than it asks" (scale: u8, zoom: u8) {
+  before = Camera { center: vec2(0.0, 0.0), scale: 0.1 + F64(scale) / 5.0 }
+  motion = Motion { x: 0.0, y: 0.0, scale: F64(zoom) / 100.0 }
+  asked = before.scale * motion.scale
+  expect min(before.scale, asked) <= before.moved(motion, size).scale <= max(before.scale, asked)
+}
