@@ -25,7 +25,9 @@ pub fn Camera.view_box(self, size: Point) -> Text {
 pub fn Camera.moved(self, motion: Motion, size: Point) -> Camera {
   to = vec2(motion.x, motion.y)
   from = to - vec2(motion.dx, motion.dy)
-  scale = (@scale * motion.scale).clamp(least_scale, most_scale)
+
+  // On a small phone, a whole course is already below the least scale.
+  scale = (@scale * motion.scale).clamp(min(least_scale, @scale), most_scale)
   Camera { center: @point_under(from, size) - (to - size / 2.0) / scale, scale }
 }
 
