@@ -29,6 +29,22 @@ pub fn number(shown: Str) -> F64 {
   shown.cut(' ').0.replace(",", "").replace("−", "-").to_float() else panic("that's no number")
 }
 
+// Tabs down the notebook's page, and names each control that's behind its footer when it's reached.
+pub fn tabbed_to_unseen(tab: BrowserTab) -> List<Text> {
+  control = css(".notebook :is(button, input):focus")
+  var unseen = List<Text>()
+  tab.press_in("Zoom in", "tab")
+  while tab.count(css("footer :focus")) == 0 {
+    if tab.count(control) == 1 and tab.bounding_box(control).overlaps(tab.bounding_box(css("footer"))) {
+      unseen.push(tab.name_of(control))
+    }
+
+    tab.press("tab")
+  }
+
+  unseen
+}
+
 pub fn ride_straight(tab: BrowserTab) {
   tab.click("Ride straight to the far nail")
   wait(6s)

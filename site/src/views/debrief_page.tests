@@ -4,7 +4,7 @@ import ../rules/courses { Course }
 import ../rules/plan { Point }
 import ../steps {
   calibrate, finish_the_day, number, open_course, ride_almost_all_of, ride_harbor,
-  ride_harbor_tightly,
+  ride_harbor_tightly, tabbed_to_unseen,
 }
 
 with test_tabs
@@ -69,6 +69,7 @@ test "a day on each of the longer courses ends in a debrief that adds up" {
 
   expect tab.texts(css(".certificate h2")) == ["Failed: a short course"]
   the_figures_agree(tab, course: course)
+  expect tabbed_to_unseen(tab) == []
 }
 
 fn the_figures_agree(tab: BrowserTab, course: Course = :harbor) {
