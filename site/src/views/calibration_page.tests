@@ -1,5 +1,5 @@
 import test_tabs { css, role, wait }
-import ../steps { click_map, open_course, ride_straight, rows }
+import ../steps { click_map, open_course, ride_straight, rows, tabbed_to_unseen }
 
 with test_tabs
 
@@ -52,4 +52,14 @@ test "a crooked ride is pointed out until it's struck out" {
   expect tab.has_text(css(".alert"), "These rides differ by 11 counts.")
   tab.click("Strike out Ride 1")
   expect tab.count(css(".alert")) == 0 and tab.is_disabled("Go to the start")
+}
+
+test "Tab brings each control into sight, however low the window is" {
+  set_time_limit(2m)
+  tab = open_course()
+  for _ in 0..3 { ride_straight(tab) }
+  for height in 300..700 by 40 {
+    tab.resize(1280, height)
+    expect tabbed_to_unseen(tab) == []
+  }
 }

@@ -125,4 +125,5 @@ fn it_fits_a_phone(tab: BrowserTab) {
   tab.resize(390, 800)
   wait(1s)
   expect not tab.overflows_horizontally(css("html, .notebook, .bends"))
+  expect tabbed_to_unseen(tab) == []
 }

@@ -1,5 +1,5 @@
 import test_tabs { BrowserTab, css }
-import ../steps { calibrate, click_map, number, open_course, reading, ride_harbor }
+import ../steps { calibrate, click_map, number, open_course, reading, ride_harbor, tabbed_to_unseen }
 
 with test_tabs
 
@@ -16,6 +16,8 @@ test "marking the course" {
   bad_counts_are_refused(tab)
   a_click_moves_the_pin_and_a_drag_does_not(tab)
   nails_go_in_and_come_out(tab)
+  tab.resize(390, 800)
+  expect tabbed_to_unseen(tab) == []
 }
 
 fn status(tab: BrowserTab) -> Text { tab.texts(css("form [role=status]")).join("") }
