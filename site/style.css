@@ -64,6 +64,7 @@ h1, h2, h3, p { margin: 0 }
   gap: 0.85rem;
   padding: 1.25rem 1.25rem 0;
   overflow-y: auto;
+  scroll-padding-bottom: 5rem; /* Keeps the focused control clear of the footer. */
   border-left: 1px solid var(--border);
   outline: none;
 }

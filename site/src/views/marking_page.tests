@@ -1,5 +1,7 @@
 import test_tabs { BrowserTab, css }
-import ../steps { calibrate, click_map, number, open_course, reading, ride_harbor, tabbed_to_unseen }
+import ../steps {
+  calibrate, click_map, number, open_course, reading, ride_harbor, tabbed_to_unseen,
+}
 
 with test_tabs
 
