@@ -45,6 +45,14 @@ test "on each course, the true finish is the first that would be certified" {
   expect TautLine(road, progress - 0.0001).millimeters() < course.meters * 1000
 }
 
+// No claim says that the line is taut, and the 4 mm that's allowed below could hide a short course.
+test "at the first finish that's certified, the slow search finds no way that's short" {
+  course = each(Course.harbor, Course.old_town, Course.park)
+  road = Street(course.plan())
+  way = Search(road).shortest_way(road, progress_for(road, course.meters))
+  expect way.meters >= F64(course.meters)
+}
+
 test "a finish on the start line makes a line of no length" {
   expect TautLine(elbow(), 0.0).millimeters() == 0
 }
