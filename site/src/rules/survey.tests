@@ -1,4 +1,6 @@
 import vectors { vec2 }
+import ./bike { Turn }
+import ./plan { turn_between }
 
 // Rides down the middle of the road to its end.
 fn ride_out(edit survey: Survey) {
@@ -104,6 +106,22 @@ fn led_along_the_line(course: Course, lead_meters: F64) -> Report {
 
 test "every course can be measured spot on, without leaving the road or adding counts" {
   found = led_along_the_line(each(Course.harbor, Course.old_town, Course.park), each(6.0, 15.0))
+  expect found.verdict == :spot_on and found.bends.all(bend => bend.off_limits == 0)
+}
+
+test "every course can be certified with the keys alone, without adding counts" {
+  var survey = survey_at(:riding, course: each(Course.harbor, Course.old_town, Course.park))
+  points = TautLine(survey.road, survey.road.end()).points()
+  while not survey.ride.is_finished {
+    bicycle = survey.ride.bike
+    ahead = min(survey.road.station_at(bicycle.place.progress).cell + 3, points.size - 1)
+    error = turn_between(bicycle.aim, points[ahead] - bicycle.position)
+    turn: Turn = if error > 0.02 { :right } else if error < -0.02 { :left } else { :straight }
+    _ = survey.advance(:by_hand(error.abs() < 0.1, turn), 0.05)
+  }
+
+  work_until(:debrief, edit survey)
+  found = survey.report() else panic("there's no report")
   expect found.verdict == :spot_on and found.bends.all(bend => bend.off_limits == 0)
 }
 
