@@ -36,8 +36,9 @@ That the page never panics is only tested.
 
 ### The reference line never leaves the permitted roadway
 
-The roadway is a row of four-sided cells, which end 30 cm from the curbs and cones as they're drawn.
-So a bend is made of short straight pieces, on the map and in the measuring alike.
+The roadway is a row of four-sided cells, which end 30 cm from the curbs as they're drawn, and from
+the edge of a lane that's coned off. The cones themselves are drawn larger than life, and overhang
+that edge. A bend is made of short straight pieces, on the map and in the measuring alike.
 
 - **Proved,** in exact whole numbers: Every point of the line is in one of the cells. It starts on
   the start line, goes through each cell in turn, and ends on its finish line. It's also proved that
@@ -52,10 +53,13 @@ So a bend is made of short straight pieces, on the map and in the measuring alik
 - **Proved:** The debrief always has a report. Its verdict is a failure exactly when the line's
   measured length is under the course's advertised distance, whatever the ride measured. That line
   is on the course's own road, and ends at the place that the ride gives for the finish nail's
-  count, to a ten-thousandth of a cell. The report's rounded length never contradicts the verdict.
+  count, to a ten-thousandth of a cell. The report's rounded length never contradicts the verdict
+  or the grade.
 - **Proved:** The measured length is never more than the line's true length, so a certified line is
   truly long enough. It's less than 2 mm under, for a line of up to 3,000 cells. The longest course
   has about 500.
+- **Only tested:** A certified course has no legal way through it that's short. A slack line would
+  satisfy every claim, so the slow search measures each course at its first certified finish.
 - **Only tested:** The place that the ride gives for a count is where the wheel was. That's worked
   out in floats, and agrees to 3 mm with a separate track of the wheel, at every count of every
   course, on rides that keep to the middle, cross the curbs and double back.
@@ -64,7 +68,8 @@ So a bend is made of short straight pieces, on the map and in the measuring alik
 
 - **Proved:** The gains and losses add up to the line's length. Each bend's figures are the lengths
   of the line and of the recorded ride between that bend's own checkpoints. The safety factor, the
-  placing of the finish and the tire each get just their own part.
+  placing of the finish and the tire each get just their own part. The tire's is all that the
+  constant got wrong, so it includes any wobble in the calibration rides.
 - **Only tested:** The ride's recorded meters, and the lengths to the markers before the finish.
   Every bend of every course, and 399 markers along each, agree to 1.6 cm with the wheel's track and
   the slow search. Where the finish should have been is only tested too.
@@ -88,6 +93,18 @@ These are proved:
 The bicycle and all that the page shows are only tested. The page tests work a whole day on each
 course, but read back the debrief's map only on Harbor Kilometer.
 
+## Questions for the owner
+
+- **Should a day be saved?** The browser asks before its readings are lost, but not if it crashes or
+  a phone discards the tab. A debrief is left without asking, and only a best is kept from it.
+- **Should a legal ride be able to gain at a bend?** It can, by 8 cm in the tests' day on Old Town,
+  since she and the line cross a checkpoint at different points. The figures still add up, but green
+  then doesn't always mean a cut corner. The alternative is to show it in green only after a cut.
+- **Should the markers share one constant?** She may change it between nails, until the finish is
+  in, and the earlier nails stay where they are. The alternative is to hold it from the first nail.
+- **Should a double click drive two nails?** It does, so that quick clicks all count, and a nail can
+  be undone. The alternative is to drop the second click.
+
 ## What the brief left open
 
 - A runner may start and finish anywhere across the road, so the string's ends slide along those
@@ -96,7 +113,8 @@ course, but read back the debrief's map only on Harbor Kilometer.
   course gains meters. It's shown in red, and doesn't fail the course.
 - Each bend's section runs from the middle of the straight before it to the middle of the one after,
   to within 2.5 m. The last section ends at the finish, and any bends beyond it are left out.
-- A course that passes is "spot on" within 0.3% of its distance, and "safely long" within 1%.
+- A course that passes is "spot on" within 0.3% of its distance, and "safely long" within 1%, by the
+  whole centimeters on its certificate.
 - Each course's weather is always the same, and time is compressed.
 
 ## Stet's parts
