@@ -35,7 +35,8 @@ pub fn tabbed_to_unseen(tab: BrowserTab) -> List<Text> {
   var unseen = List<Text>()
   tab.press_in("Zoom in", "tab")
   while tab.count(css("footer :focus")) == 0 {
-    if tab.count(control) == 1 and tab.bounding_box(control).overlaps(tab.bounding_box(css("footer"))) {
+    if tab.count(control) == 1
+        and tab.bounding_box(control).overlaps(tab.bounding_box(css("footer"))) {
       unseen.push(tab.name_of(control))
     }
 
@@ -94,7 +95,9 @@ pub fn ride_almost_all_of(tab: BrowserTab, course: Course) {
   last = road.slices.size - 5
   var from = road.slices[0].center
   for i, slice in road.slices[..last + 1] {
-    if (slice.center - from).length() > 40.0 or road.bends.any(bend => bend.apex() == i) or i == last {
+    if (slice.center - from).length() > 40.0
+        or road.bends.any(bend => bend.apex() == i)
+        or i == last {
       from = slice.center
       click_map(tab, from.x, from.y)
       wait(3s)
