@@ -93,24 +93,27 @@ These are proved:
 The bicycle and all that the page shows are only tested. The page tests work a whole day on each
 course, but read back the debrief's map only on Harbor Kilometer.
 
-## Questions for the owner
+## Settled limits
 
-- **Should a day be saved?** The browser asks before its readings are lost, but not if it crashes or
-  a phone discards the tab. A debrief is left without asking, and only a best is kept from it.
-- **Should a legal ride be able to gain at a bend?** It can, by 8 cm in the tests' day on Old Town,
-  since she and the line cross a checkpoint at different points. The figures still add up, but green
-  then doesn't always mean a cut corner. The alternative is to show it in green only after a cut.
-- **Should the markers share one constant?** She may change it between nails, until the finish is
-  in, and the earlier nails stay where they are. The alternative is to hold it from the first nail.
-- **Should a double click drive two nails?** It does, so that quick clicks all count, and a nail can
-  be undone. The alternative is to drop the second click.
+- A day isn't saved, since it takes minutes and the browser asks before its readings are lost. It
+  can't ask if it crashes, or if a phone discards the tab. A debrief is left without asking, and
+  only a best is kept from it.
+- A bend is made of short straight pieces, since the curbs are drawn the same way.
+- That the line is the shortest is tested, and not proved.
 
 ## What the brief left open
 
 - A runner may start and finish anywhere across the road, so the string's ends slide along those
   lines. The other markers are measured along the string.
 - The bicycle follows a curb that it brushes, but can be steered over it. Cutting a corner is how a
-  course gains meters. It's shown in red, and doesn't fail the course.
+  course gains meters. That part of her trail is drawn in red, and doesn't fail the course.
+- A bend's gain is green only if a centimeter or more of its own section was ridden off the roadway.
+  A loss is red only if it's 10 cm or more. Every other figure is plain. A plain gain comes of
+  crossing the chalk lines elsewhere than the line does, and a sentence by the table then says so.
+- The markers share one constant. It and the safety factor are held from the first nail, until she
+  undoes every nail or rides again. The extra counts may change between nails.
+- A double click drives one nail, or pulls up one. Clicks a second apart all count, and so does
+  every quick click on the buttons from −10 to +100.
 - Each bend's section runs from the middle of the straight before it to the middle of the one after,
   to within 2.5 m. The last section ends at the finish, and any bends beyond it are left out.
 - A course that passes is "spot on" within 0.3% of its distance, and "safely long" within 1%, by the
