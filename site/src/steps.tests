@@ -89,12 +89,14 @@ pub fn ride_harbor_tightly(tab: BrowserTab) {
   }
 }
 
-// Rides near the middle of any course, and stops about 20 m before the end of its street.
-pub fn ride_almost_all_of(tab: BrowserTab, course: Course) {
+// Rides near the middle of any course, and stops about 20 m before the end of its street. She
+// begins near the slice `first`.
+pub fn ride_almost_all_of(tab: BrowserTab, course: Course, first: Size = 0) {
   road = Street(course.plan())
   last = road.slices.size - 5
-  var from = road.slices[0].center
-  for i, slice in road.slices[..last + 1] {
+  var from = road.slices[first].center
+  for i in first..=last {
+    slice = road.slices[i]
     if (slice.center - from).length() > 40.0
         or road.bends.any(bend => bend.apex() == i)
         or i == last {
@@ -105,12 +107,22 @@ pub fn ride_almost_all_of(tab: BrowserTab, course: Course) {
   }
 }
 
+pub fn ride_down_the_middle(tab: BrowserTab, course: Course, first: Size = 0) {
+  ride_almost_all_of(tab, course, first: first)
+  tab.key_down("up")
+  wait(3s)
+  tab.key_up("up")
+}
+
 // Goes from the end of a ride to its debrief, with one click too many at the end.
-pub fn finish_the_day(tab: BrowserTab, extra: Int = 0, markers: List<Int> = [250, 500, 750]) {
+pub fn finish_the_day(tab: BrowserTab, course: Course = :harbor, extra: Int = 0) {
   tab.click("Go and recalibrate")
   calibrate(tab, "Mark the course")
   tab.type("Extra counts", "{extra}")
-  for distance in markers { tab.click("Nail the {distance.with_commas()} m marker") }
+  for distance in course.markers().filter(meters => meters < course.meters) {
+    tab.click("Nail the {distance.with_commas()} m marker")
+  }
+
   tab.click("Nail the finish")
   tab.double_click("Pull the line taut")
   wait(4s)

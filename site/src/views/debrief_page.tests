@@ -2,8 +2,9 @@ import test_tabs { BrowserTab, css, wait }
 import vectors { vec2 }
 import ../rules/courses { Course }
 import ../rules/plan { Point }
+import ../rules/street { Street }
 import ../steps {
-  calibrate, finish_the_day, number, open_course, ride_almost_all_of, ride_harbor,
+  calibrate, click_map, finish_the_day, number, open_course, ride_down_the_middle, ride_harbor,
   ride_harbor_tightly, tabbed_to_unseen,
 }
 
@@ -56,20 +57,67 @@ test "a careful ride is certified with no extra counts" {
   expect tab.count(css(".best")) == 1
 }
 
-test "a day on each of the longer courses ends in a debrief that adds up" {
-  set_time_limit(10m)
-  course = each(Course.old_town, Course.park)
+// Works a day with a ride near the middle, which fails on any course.
+fn debrief_down_the_middle(course: Course) -> BrowserTab {
   tab = open_course(title: course.title)
   calibrate(tab, "Go to the start")
-  ride_almost_all_of(tab, course)
-  tab.key_down("up")
-  wait(3s)
-  tab.key_up("up")
-  finish_the_day(tab, markers: [500, 1000, 1500].filter(distance => distance < course.meters))
+  ride_down_the_middle(tab, course)
+  finish_the_day(tab, course: course)
 
   expect tab.texts(css(".certificate h2")) == ["Failed: a short course"]
   the_figures_agree(tab, course: course)
   expect tabbed_to_unseen(tab) == []
+  tab
+}
+
+test "down the middle of Old Town, the bends with cones are plain and the others red" {
+  set_time_limit(10m)
+  tab = debrief_down_the_middle(:old_town)
+  expect bends_in(tab, :plain) == [2, 5, 7, 11, 12]
+  expect bends_in(tab, :red) == [1, 3, 4, 6, 8, 9, 10, 13]
+  expect tab.has_text("Notebook", "chalk lines")
+}
+
+test "a day down the middle of Heron Park ends in a debrief that adds up" {
+  set_time_limit(10m)
+  tab = debrief_down_the_middle(:park)
+  expect bends_in(tab, :green) == []
+}
+
+test "a cut across the sidewalk is green, and the bends that she rode wide are red" {
+  set_time_limit(5m)
+  tab = open_course()
+  calibrate(tab, "Go to the start")
+
+  // Inside Customs House, the limit is 5.8 m from (104, 259) and the wall 3.3 m.
+  for (x, y) in [
+    (60.0, 264.8), (101.0, 264.8), (102.0, 262.4), (105.5, 262.1), (107.4, 259.0), (107.6, 250.0),
+  ] {
+    click_map(tab, x, y)
+    wait(3s)
+  }
+
+  ride_down_the_middle(tab, :harbor, first: Street(Course.harbor.plan()).bends[0].last)
+  finish_the_day(tab)
+
+  the_figures_agree(tab)
+  expect bends_in(tab, :green) == [1] and bends_in(tab, :red) == [2, 3, 4, 5, 6, 7, 8, 9]
+  expect not tab.has_text("Notebook", "chalk lines")
+}
+
+table Color | in_table: Str          | on_map: Str {
+  green     | ".gained"              | ".sign-gained"
+  red       | ".lost"                | ".sign-lost"
+  plain     | ":not(.gained, .lost)" | ".sign-plain"
+}
+
+// The numbers of the bends that have this color, which have to be the same on the map.
+fn bends_in(tab: BrowserTab, color: Color) -> List<Int> {
+  numbers = tab.texts(css(".bends tr:has(strong{color.in_table}) button"))
+    .map(name => name.cut(' ').0.to_int())
+  expect tab.texts(css(".bend-signs {color.on_map}")).map(label => label.cut(':').0.to_int())
+    == numbers
+  numbers.map(found => found else panic("a bend has no number"))
 }
 
 fn the_figures_agree(tab: BrowserTab, course: Course = :harbor) {
