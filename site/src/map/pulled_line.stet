@@ -1,4 +1,5 @@
 // The debrief's drawing. A string is laid along the ride, and pulled tight from start to finish.
+import ../rules/outcome { Outcome, outcome }
 import ../rules/plan { Point }
 import ../rules/report { Report, gain }
 import ../rules/ride { Ride, Sample }
@@ -36,7 +37,7 @@ pub view PulledLine(report: Report, road: Street, ride: Ride) {
   }
   <g class="bend-signs">
     for i, bend in report.bends if @pulled >= F64(i + 1) / F64(report.bends.size) key i {
-      <BendSign road={road} index={i} words={label(i, gain(bend))} tone={tone_for(gain(bend))}/>
+      <BendSign road={road} index={i} words={label(i, gain(bend))} tone={tone_for(outcome(bend))}/>
     }
   </g>
 }
@@ -47,8 +48,10 @@ fn label(index: Size, gained: Int) -> Text {
   if viewport.meters_per_pixel > 1.3 { figure } else { "{index + 1}: {figure} m" }
 }
 
-fn tone_for(gained: Int) -> Tone {
-  if gained < 0 { :lost } else if gained > 0 { :gained } else { :plain }
+table tone_for(found: Outcome) -> Tone {
+  :lost    => :lost
+  :gained  => :gained
+  :neither => :plain
 }
 
 // Where the finish would be on a course of exactly its distance. Its label is across the road from

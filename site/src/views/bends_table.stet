@@ -1,12 +1,13 @@
 // The meters that the course gained or lost at each bend. Choosing a row shows that bend close up.
 import fields
 import extra/data_table
+import ../rules/outcome { Outcome, outcome }
 import ../rules/plan { Bend }
 import ../rules/report { Lengths }
 import ../state/viewport
 import ./figures { meters, signed_meters }
 
-data Row { index: Size, name: Text, ridden: Int, line: Int, gain: Int }
+data Row { index: Size, name: Text, ridden: Int, line: Int, gain: Int, outcome: Outcome }
 Row is fields.Fields
 
 pub view BendsTable(bends: List<Bend>, lengths: List<Lengths>) {
@@ -26,7 +27,7 @@ pub view BendsTable(bends: List<Bend>, lengths: List<Lengths>) {
         </button>
         "ridden" => "{meters(row.ridden)}"
         "line" => "{meters(row.line)}"
-        else => <strong class.lost={row.gain < 0} class.gained={row.gain > 0}>
+        else => <strong class.lost={row.outcome == :lost} class.gained={row.outcome == :gained}>
           {signed_meters(row.gain)}
         </strong>
       }
@@ -41,5 +42,6 @@ fn rows(bends: [Bend], lengths: [Lengths]) -> List<Row> {
     ridden: lengths[index].ridden,
     line: lengths[index].line,
     gain: report.gain(lengths[index]),
+    outcome: outcome(lengths[index]),
   })
 }
