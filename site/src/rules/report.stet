@@ -78,6 +78,11 @@ pub fn Report.new(road: Street, ride: Ride, nails: [Nail], constants: Constants)
     == max(road.bends.count(bend => F64(bend.first) < result.finish.place.progress), 1)
   claim every i, bend in result.bends { is_section(bend, i, result, road, ride) }
 
+  claim if result.finish.off_limits_meters == 0.0
+      and ride.splits.all(sample => sample.off_limits_meters == 0.0) {
+    every bend in result.bends { bend.off_limits == 0 }
+  }
+
   claim result.markers.size == nails.size
   claim every i, marker in result.markers { marker.meters == nails[i].meters }
   claim result.markers[nails.size - 1].actual == result.length
@@ -137,6 +142,7 @@ fn lengths_to(sample: Sample, line_millimeters: Int) -> Lengths {
   claim result.line == line_millimeters.floor_div(10)
   claim is_within_a_centimeter(result.ridden, sample.meters)
   claim is_within_a_centimeter(result.off_limits, sample.off_limits_meters)
+  claim if sample.off_limits_meters == 0.0 { result.off_limits == 0 }
 
   Lengths {
     ridden: centimeters(street.to_millimeters(sample.meters)),
@@ -170,6 +176,10 @@ fn split(whole: Lengths, checkpoints: [Lengths]) -> List<Lengths> {
   claim result.size == checkpoints.size + 1
   claim every i, section in result {
     spans(section, checkpoints.get(i - 1) else Lengths {}, checkpoints.get(i) else whole)
+  }
+
+  claim if whole.off_limits == 0 and checkpoints.all(checkpoint => checkpoint.off_limits == 0) {
+    every section in result { section.off_limits == 0 }
   }
 
   var sections = List<Lengths>(), before = Lengths {}

@@ -184,6 +184,7 @@ fn stray_between(from: Sample, to: Sample) -> F64 {
 pub fn Ride.at_count(self, road: Street, counts: Int) -> Sample {
   require @is_finished and 0 <= counts <= @counts()
   claim result.ticks == (@logbook.first() + counts) * ticks_per_count
+  claim if @trail.all(sample => sample.off_limits_meters == 0.0) { result.off_limits_meters == 0.0 }
 
   ticks = (@logbook.first() + counts) * ticks_per_count
   index = @trail.partition_point(sample => sample.ticks < ticks)

@@ -1,5 +1,6 @@
 import vectors { vec2 }
 import ./bike { Turn }
+import ./outcome { is_false_gain, outcome }
 import ./plan { turn_between }
 
 // Rides down the middle of the road to its end.
@@ -84,6 +85,18 @@ test "every course fails if it's ridden down the middle" {
   course = each(Course.harbor, Course.old_town, Course.park)
   found = survey_at(:debrief, course: course).report() else panic("there's no report")
   expect found.verdict == :short and found.advertised_meters == course.meters
+}
+
+test "down the middle of Old Town, the bends with cones gain a little and are plain" {
+  found = survey_at(:debrief, course: :old_town).report() else panic("there's no report")
+  expect found.bends.size == 13
+  for i, bend in found.bends {
+    if [2, 5, 7, 11, 12].has(i + 1) {
+      expect 3 <= report.gain(bend) <= 11 and outcome(bend) == :neither and is_false_gain(bend)
+    } else {
+      expect report.gain(bend) < -400 and outcome(bend) == :lost
+    }
+  }
 }
 
 // Leads the bicycle as a held pointer does, by aiming at the line some way ahead.

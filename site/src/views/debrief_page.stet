@@ -1,4 +1,5 @@
 // The notebook's last page, with the verdict and the reasons for it.
+import ../rules/outcome { is_false_gain }
 import ../rules/report { Report, gain }
 import ../rules/verdict { Verdict }
 import ../state/session
@@ -18,6 +19,11 @@ pub view DebriefPage(report: Report) {
     "The course loses what you rode beyond the line, and gains what you cut. Choose a bend to see it close up."
   </p>
   <BendsTable bends={bends} lengths={report.bends}/>
+  if report.bends.any(is_false_gain) {
+    <p class="muted">
+      "A gain that isn’t green is no real saving: you crossed the chalk lines elsewhere than the line does."
+    </p>
+  }
   <h3>"Where every meter went"</h3>
   <Ledger report={report}/>
   <h3>"Your nails, measured along the line"</h3>
