@@ -74,6 +74,17 @@ test "a safety factor that's asked for after the finish is nailed gets no credit
   expect (found.safety, found.placing) == (0, 0)
 }
 
+test "a constant that's chosen between two nails isn't used for the rest" {
+  var survey = survey_at(:marking)
+  survey.choose(Method { basis: :afternoon, has_safety_factor: false })
+  while survey.counts_due() is some(due) {
+    survey.place_marker(due)
+    survey.choose(Method { basis: :morning, has_safety_factor: true })
+  }
+
+  expect survey.nails.map(nail => nail.counts) == [2815, 5629, 8443, 11_257]
+}
+
 test "a nail where a straight meets a bend is measured where its pin is drawn" {
   (course, counts) = each((Course.harbor, 2062), (Course.old_town, 3136))
   survey = survey_at(:marking, course: course)
