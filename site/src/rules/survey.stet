@@ -30,6 +30,9 @@ pub table Stage | title: Str {
 
 pub type Refusal = not_past_previous | beyond_ride
 
+// All that her constants are worked out from.
+data Workings { method: Method, morning: List<Logbook>, afternoon: List<Logbook> }
+
 pub type Survey {
   pub readonly course: Course,
   pub readonly stage: Stage = :morning,
@@ -42,7 +45,8 @@ pub type Survey {
   pub readonly nails: List<Nail> = [],
   course_ride: Ride? = none,
   is_outward: Bool = true,
-  last_nailed_with: ProofOnly<Method> = proof_only(Method {}),
+  // There's one of these for each nail.
+  nailed_with: ProofOnly<List<Workings>> = proof_only([]),
 }
   claim every i in 1..@nails.size { @nails[i - 1].counts < @nails[i].counts }
   // She calibrates on the straight, and does all else on her own course.
@@ -74,8 +78,11 @@ pub type Survey {
       and nail.meters <= @course.meters
       and 0 < nail.counts <= @ride.counts()
   }
-  // The debrief explains the finish by the method that she nailed it with.
-  claim if @nails.last()?.meters == @course.meters { @method == @last_nailed_with }
+  // Every nail was driven with the constant and the safety factor that the debrief explains.
+  claim @nailed_with.size == @nails.size
+  claim every used in @nailed_with {
+    used.method == @method and used.morning == @morning and used.afternoon == @afternoon
+  }
 
 pub fn Survey.new(course: Course) -> Survey {
   claim result.course == course and result.stage == :morning
@@ -177,6 +184,7 @@ fn Survey.line_up_on_course(edit self) {
   @stage = :riding
   @afternoon.clear()
   @nails.clear()
+  @nailed_with = proof_only([])
   @road = Street(@course.plan())
   line = TautLine(@road, @road.end())
   start = @road.place_of(line.points()[0], Place { progress: 0.0, offset: 0.0 })
@@ -302,25 +310,29 @@ pub fn Survey.place_marker(edit self, counts: Int) {
   spec is_allowed = old (@stage == :marking
       and (@nails.last()?.counts else 0) < counts <= @ride.counts())
     and meters_due <= old @course.meters
-  claim identical(self, Survey { ..old self, nails: @nails, last_nailed_with: @last_nailed_with })
+  claim identical(self, Survey { ..old self, nails: @nails, nailed_with: @nailed_with })
   claim if is_allowed {
-    @nails == old @nails + [Nail { meters: meters_due, counts }] and @last_nailed_with == @method
+    @nails == old @nails + [Nail { meters: meters_due, counts }]
   } else {
     identical(self, old self)
   }
 
   meters = @next_marker() else return
   if @stage == :marking and @refusal(counts) is none {
-    @last_nailed_with = proof_only(@method)
+    @nailed_with = proof_only(
+      @nailed_with + [Workings { method: @method, morning: @morning, afternoon: @afternoon }]
+    )
     @nails.push(Nail { meters, counts })
   }
 }
 
 pub fn Survey.pull_up_marker(edit self) {
-  claim identical(self, Survey { ..old self, nails: @nails })
+  claim identical(self, Survey { ..old self, nails: @nails, nailed_with: @nailed_with })
   claim @nails == old (if @stage == :marking { @nails[..max(@nails.size - 1, 0)] } else { @nails })
 
-  if @stage == :marking { _ = @nails.pop() }
+  if @stage != :marking { return }
+  _ = @nails.pop()
+  @nailed_with = proof_only(@nailed_with[..@nails.size])
 }
 
 pub fn Survey.report(self) -> Report? {
