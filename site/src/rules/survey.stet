@@ -276,11 +276,11 @@ pub fn Survey.constants(self) -> Constants? {
   }
 }
 
-// A new method moves no nail, so once the finish is in, it's too late for one.
-pub fn Survey.can_choose(self) -> Bool { @stage == :marking and @next_marker() is not none }
+// A new method moves no nail, so once any is in, it's too late for one.
+pub fn Survey.can_choose(self) -> Bool { @stage == :marking and @nails.is_empty() }
 
 pub fn Survey.choose(edit self, method: Method) {
-  spec is_allowed = old (@stage == :marking and @nails.last()?.meters != @course.meters)
+  spec is_allowed = old (@stage == :marking and @nails.size == 0)
   claim identical(self, if is_allowed { Survey { ..old self, method } } else { old self })
 
   if @can_choose() { @method = method }

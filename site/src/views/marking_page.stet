@@ -15,10 +15,7 @@ pub view MarkingPage() {
   if session.day.next_marker() is some(distance) {
     <NextMarker distance={distance} constants={constants}/>
   } else {
-    <p>
-      "To change your constant, undo the finish. "
-      "Once the line is pulled, there’s no moving the nails."
-    </p>
+    <p>"Once the line is pulled, there’s no moving the nails."</p>
   }
   <ul class="nails" aria-label="Nails so far">
     for nail in session.day.nails key nail.meters {
@@ -80,6 +77,9 @@ view MethodChoice() {
     />
     "Add the 0.1% safety factor"
   </label>
+  if not session.day.can_choose() {
+    <p class="muted">"To change the constant or the safety factor, undo every nail."</p>
+  }
 }
 
 view NextMarker(distance: Int, constants: Constants) {

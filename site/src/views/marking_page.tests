@@ -1,4 +1,4 @@
-import test_tabs { BrowserTab, css }
+import test_tabs { BrowserTab, css, wait }
 import ../steps {
   calibrate, click_map, number, open_course, reading, ride_harbor, tabbed_to_unseen,
 }
@@ -10,9 +10,7 @@ test "marking the course" {
   set_time_limit(5m)
   tab = open_course()
   calibrate(tab, "Go to the start")
-  ride_harbor(tab)
-  tab.click("Go and recalibrate")
-  calibrate(tab, "Mark the course")
+  ride_on_to_marking(tab)
 
   the_method_sets_the_counts(tab)
   bad_counts_are_refused(tab)
@@ -20,6 +18,62 @@ test "marking the course" {
   nails_go_in_and_come_out(tab)
   tab.resize(390, 800)
   expect tabbed_to_unseen(tab) == []
+}
+
+test "the constant and the safety factor are held for as long as any nail is in" {
+  set_time_limit(10m)
+  tab = open_course()
+  calibrate(tab, "Go to the start")
+  ride_on_to_marking(tab)
+  tab.click("Afternoon")
+  tab.click("Add the 0.1% safety factor")
+  expect_choices(tab, are_held: false)
+  drive_every_nail(tab)
+  expect tab.texts(css(".badge"))
+    == ["250 m at 2,815", "500 m at 5,629", "750 m at 8,443", "Finish at 11,257"]
+
+  for left in reverse 0..4 {
+    tab.click("Undo a nail")
+    expect_choices(tab, are_held: left > 0)
+  }
+
+  tab.click("Morning")
+  tab.click("Add the 0.1% safety factor")
+  drive_every_nail(tab)
+  expect tab.texts(css(".badge"))
+    == ["250 m at 2,822", "500 m at 5,643", "750 m at 8,465", "Finish at 11,286"]
+
+  tab.click("Pull the line taut")
+  wait(1s)
+  tab.click("Ride it again")
+  ride_on_to_marking(tab)
+  expect tab.is_checked("Morning") and tab.is_checked("Add the 0.1% safety factor")
+  expect_choices(tab, are_held: false)
+  tab.type("Extra counts", "20000")
+  tab.press("enter")
+  expect status(tab).starts_with("Your ride ended")
+  expect_choices(tab, are_held: false)
+}
+
+fn ride_on_to_marking(tab: BrowserTab) {
+  ride_harbor(tab)
+  tab.click("Go and recalibrate")
+  calibrate(tab, "Mark the course")
+}
+
+fn drive_every_nail(tab: BrowserTab) {
+  for name in ["250 m marker", "500 m marker", "750 m marker", "finish"] {
+    tab.click("Nail the {name}")
+    expect_choices(tab, are_held: true)
+  }
+}
+
+fn expect_choices(tab: BrowserTab, are_held: Bool = false) {
+  for choice in ["Morning", "Average", "Afternoon", "Add the 0.1% safety factor"] {
+    expect tab.is_disabled(choice) == are_held
+  }
+
+  expect tab.has_text("Notebook", "undo every nail") == are_held
 }
 
 fn status(tab: BrowserTab) -> Text { tab.texts(css("form [role=status]")).join("") }
@@ -77,9 +131,9 @@ fn nails_go_in_and_come_out(tab: BrowserTab) {
     == ["250 m at 2,825", "500 m at 5,638", "750 m at 8,452", "Finish at 11,266"]
   expect tab.texts(css(".nails .sign")) == ["250 m", "500 m", "750 m", "Finish"]
   expect tab.is_enabled("Pull the line taut")
-  expect tab.is_disabled("Morning") and tab.is_disabled("Add the 0.1% safety factor")
+  expect_choices(tab, are_held: true)
 
   tab.click("Undo a nail")
   expect tab.is_visible("Nail the finish") and tab.is_disabled("Pull the line taut")
-  expect tab.is_enabled("Morning") and tab.is_enabled("Add the 0.1% safety factor")
+  expect_choices(tab, are_held: true)
 }
