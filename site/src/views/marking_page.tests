@@ -12,6 +12,7 @@ test "marking the course" {
   calibrate(tab, "Go to the start")
   ride_on_to_marking(tab)
 
+  a_double_click_is_one_nail(tab)
   the_method_sets_the_counts(tab)
   bad_counts_are_refused(tab)
   a_click_moves_the_pin_and_a_drag_does_not(tab)
@@ -77,6 +78,29 @@ fn expect_choices(tab: BrowserTab, are_held: Bool = false) {
 }
 
 fn status(tab: BrowserTab) -> Text { tab.texts(css("form [role=status]")).join("") }
+
+fn a_double_click_is_one_nail(tab: BrowserTab) {
+  tab.double_click("Nail the 250 m marker")
+  expect tab.texts(css(".badge")) == ["250 m at 2,820"]
+  for distance in [500, 750] {
+    wait(1s)
+    tab.click("Nail the {distance} m marker")
+  }
+
+  expect tab.texts(css(".badge")) == ["250 m at 2,820", "500 m at 5,639", "750 m at 8,459"]
+  tab.double_click("Undo a nail")
+  expect tab.count(css(".badge")) == 2
+  tab.double_click("+10")
+  expect tab.value("Extra counts") == "20"
+
+  tab.double_click("−10")
+  for _ in 0..2 {
+    wait(1s)
+    tab.click("Undo a nail")
+  }
+
+  expect tab.count(css(".badge")) == 0 and tab.value("Extra counts") == "0"
+}
 
 fn the_method_sets_the_counts(tab: BrowserTab) {
   expect tab.texts(css("fieldset label"))
