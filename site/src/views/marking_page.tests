@@ -12,6 +12,8 @@ test "marking the course" {
   calibrate(tab, "Go to the start")
   ride_on_to_marking(tab)
 
+  for gesture in Gesture.all { each_gesture_is_one_nail(tab, gesture) }
+  quick_keys_all_count(tab)
   a_double_click_is_one_nail(tab)
   the_method_sets_the_counts(tab)
   bad_counts_are_refused(tab)
@@ -78,6 +80,47 @@ fn expect_choices(tab: BrowserTab, are_held: Bool = false) {
 }
 
 fn status(tab: BrowserTab) -> Text { tab.texts(css("form [role=status]")).join("") }
+
+type Gesture = click | tap | double_tap | double_click
+
+fn make(gesture: Gesture, tab: BrowserTab, target: Str) {
+  match gesture {
+    :click => tab.click(target)
+    :tap => tab.tap(target)
+    :double_tap => {
+      tab.tap(target)
+      wait(200ms)
+      tab.tap(target)
+    }
+    :double_click => tab.double_click(target)
+  }
+
+  wait(1s)
+}
+
+fn each_gesture_is_one_nail(tab: BrowserTab, gesture: Gesture) {
+  for (button, counts) in [(css(".nail"), [1, 2, 3, 4]), ("Undo a nail", [3, 2, 1, 0])] {
+    for count in counts {
+      make(gesture, tab, button)
+      expect tab.count(css(".badge")) == count
+    }
+  }
+
+  presses = if gesture is :click | :tap { 1 } else { 2 }
+  for (button, by) in [("−10", -10), ("−1", -1), ("+1", 1), ("+10", 10), ("+100", 100)] {
+    make(gesture, tab, button)
+    expect tab.value("Extra counts") == "{by * presses}"
+    tab.type("Extra counts", "0")
+  }
+}
+
+fn quick_keys_all_count(tab: BrowserTab) {
+  for (button, count) in [(css(".nail"), 2), ("Undo a nail", 0)] {
+    tab.press_in(button, "enter")
+    tab.press("enter")
+    expect tab.count(css(".badge")) == count
+  }
+}
 
 fn a_double_click_is_one_nail(tab: BrowserTab) {
   tab.double_click("Nail the 250 m marker")
