@@ -5,6 +5,7 @@ import ../rules/report { Constants }
 import ../rules/survey { constant_of }
 import ../state/placing
 import ../state/session
+import ./clicks { Clicks }
 import ./figures { marker_name }
 
 pub view MarkingPage() {
@@ -25,15 +26,7 @@ pub view MarkingPage() {
     }
   </ul>
   <footer>
-    <button
-      class="icon"
-      aria-label="Undo a nail"
-      title="Undo a nail"
-      disabled={session.day.nails.is_empty()}
-      on.click={session.pull_up_marker()}
-    >
-      <Icon name={icons.undo_2}/>
-    </button>
+    <UndoButton/>
     <NailButton/>
     <button
       class.primary={session.day.can_go_on()}
@@ -97,12 +90,28 @@ view NextMarker(distance: Int, constants: Constants) {
   </form>
 }
 
+view UndoButton() {
+  var clicks = Clicks()
+
+  <button
+    class="icon"
+    aria-label="Undo a nail"
+    title="Undo a nail"
+    disabled={session.day.nails.is_empty()}
+    on.click={if not @clicks.is_repeat(event) { session.pull_up_marker() }}
+  >
+    <Icon name={icons.undo_2}/>
+  </button>
+}
+
 view NailButton() {
+  var clicks = Clicks()
+
   <button
     class="nail"
     class.primary={not session.day.can_go_on()}
     disabled={problem() is not none}
-    on.click={drive_nail()}
+    on.click={if not @clicks.is_repeat(event) { drive_nail() }}
   >
     match session.day.next_marker() {
       none => "Every nail is in"

@@ -90,7 +90,7 @@ fn make(gesture: Gesture, tab: BrowserTab, target: Str) {
     :double_tap => {
       tab.tap(target)
       wait(200ms)
-      tab.tap(target)
+      if tab.is_enabled(target) { tab.tap(target) }
     }
     :double_click => tab.double_click(target)
   }
