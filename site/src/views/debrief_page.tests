@@ -82,6 +82,7 @@ test "a day down the middle of Heron Park ends in a debrief that adds up" {
   set_time_limit(10m)
   tab = debrief_down_the_middle(:park)
   expect bends_in(tab, :green) == []
+  it_fits_a_phone(tab)
 }
 
 test "a cut across the sidewalk is green, and the bends that she rode wide are red" {
@@ -170,8 +171,10 @@ fn string_past(tab: BrowserTab, selector: Str) -> F64 {
 }
 
 fn it_fits_a_phone(tab: BrowserTab) {
-  tab.resize(390, 800)
-  wait(1s)
-  expect not tab.overflows_horizontally(css("html, .notebook, .bends"))
-  expect tabbed_to_unseen(tab) == []
+  for (width, height) in [(390, 800), (320, 640)] {
+    tab.resize(width, height)
+    wait(1s)
+    expect not tab.overflows_horizontally(css("html, .notebook, .bends"))
+    expect tabbed_to_unseen(tab) == []
+  }
 }
