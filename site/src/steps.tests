@@ -46,6 +46,19 @@ pub fn tabbed_to_unseen(tab: BrowserTab) -> List<Text> {
   unseen
 }
 
+// The narrowest is what a scroll bar leaves of 320 pixels. The window is wide again afterward.
+pub fn it_fits_a_phone(tab: BrowserTab) {
+  for (width, height) in [(390, 800), (360, 640), (320, 640), (305, 640)] {
+    tab.resize(width, height)
+    wait(1s)
+    expect not tab.overflows_horizontally(css(".notebook, .bends, .readings, fieldset label"))
+    expect width < 320 or not tab.overflows_horizontally(css("html"))
+    expect tabbed_to_unseen(tab) == []
+  }
+
+  tab.resize(1280, 800)
+}
+
 pub fn ride_straight(tab: BrowserTab) {
   tab.click("Ride straight to the far nail")
   wait(6s)

@@ -1,5 +1,5 @@
 import test_tabs { css, role, wait }
-import ../steps { click_map, open_course, ride_straight, rows, tabbed_to_unseen }
+import ../steps { click_map, it_fits_a_phone, open_course, ride_straight, rows, tabbed_to_unseen }
 
 with test_tabs
 
@@ -13,6 +13,7 @@ test "two rides give the constant, and open the way to the course" {
   expect tab.texts(css(".sum > *"))
     == ["6,764 counts in 600 m, rounded up:", "11,274 counts per km"]
   expect tab.texts(css(".celsius")) == ["11 °C"]
+  it_fits_a_phone(tab)
   tab.click("Go to the start")
   expect tab.texts(css("[aria-current]")) == ["Ride"]
 }

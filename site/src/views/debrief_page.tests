@@ -4,8 +4,8 @@ import ../rules/courses { Course }
 import ../rules/plan { Point }
 import ../rules/street { Street }
 import ../steps {
-  calibrate, click_map, finish_the_day, number, open_course, ride_down_the_middle, ride_harbor,
-  ride_harbor_tightly, tabbed_to_unseen,
+  calibrate, click_map, finish_the_day, it_fits_a_phone, number, open_course, ride_down_the_middle,
+  ride_harbor, ride_harbor_tightly, tabbed_to_unseen,
 }
 
 with test_tabs
@@ -62,11 +62,13 @@ fn debrief_down_the_middle(course: Course) -> BrowserTab {
   tab = open_course(title: course.title)
   calibrate(tab, "Go to the start")
   ride_down_the_middle(tab, course)
+  it_fits_a_phone(tab)
   finish_the_day(tab, course: course)
 
   expect tab.texts(css(".certificate h2")) == ["Failed: a short course"]
   the_figures_agree(tab, course: course)
   expect tabbed_to_unseen(tab) == []
+  it_fits_a_phone(tab)
   tab
 }
 
@@ -82,7 +84,6 @@ test "a day down the middle of Heron Park ends in a debrief that adds up" {
   set_time_limit(10m)
   tab = debrief_down_the_middle(:park)
   expect bends_in(tab, :green) == []
-  it_fits_a_phone(tab)
 }
 
 test "a cut across the sidewalk is green, and the bends that she rode wide are red" {
@@ -168,13 +169,4 @@ fn drawn_length(tab: BrowserTab, selector: Str) -> F64 {
 fn string_past(tab: BrowserTab, selector: Str) -> F64 {
   (string, line) = (drawn_points(tab, ".string"), drawn_points(tab, selector))
   (string[string.size - 1] - line[0]).cross((line[1] - line[0]).normalize_or_zero())
-}
-
-fn it_fits_a_phone(tab: BrowserTab) {
-  for (width, height) in [(390, 800), (320, 640)] {
-    tab.resize(width, height)
-    wait(1s)
-    expect not tab.overflows_horizontally(css("html, .notebook, .bends"))
-    expect tabbed_to_unseen(tab) == []
-  }
 }

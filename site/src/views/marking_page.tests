@@ -1,7 +1,5 @@
 import test_tabs { BrowserTab, css, wait }
-import ../steps {
-  calibrate, click_map, number, open_course, reading, ride_harbor, tabbed_to_unseen,
-}
+import ../steps { calibrate, click_map, it_fits_a_phone, number, open_course, reading, ride_harbor }
 
 with test_tabs
 
@@ -19,8 +17,9 @@ test "marking the course" {
   bad_counts_are_refused(tab)
   a_click_moves_the_pin_and_a_drag_does_not(tab)
   nails_go_in_and_come_out(tab)
-  tab.resize(390, 800)
-  expect tabbed_to_unseen(tab) == []
+  it_fits_a_phone(tab)
+  tab.click("Undo a nail")
+  it_fits_a_phone(tab)
 }
 
 test "the constant and the safety factor are held for as long as any nail is in" {
