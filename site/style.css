@@ -85,6 +85,12 @@ h1, h2, h3, p { margin: 0 }
 }
 .notebook footer > :last-child { flex: 1 }
 
+/* In a narrow table the names give way, so that every figure stays in sight. */
+.notebook td:first-child { white-space: normal; overflow-wrap: anywhere }
+@media (max-width: 380px) {
+  .notebook :is(th, td) { padding-inline: 0.2rem }
+}
+
 .sum { display: grid; padding: 0.6rem 0.85rem; border-radius: 0.6rem; background: light-dark(#f1e9d4, #2e2a23) }
 .sum strong { font-size: 1.3rem }
 .blank {

@@ -14,3 +14,13 @@ footer button:not(.icon) { padding-inline: 0.4rem }
 
 ul.nails { display: flex; flex-wrap: wrap; gap: 0.35rem; padding: 0 }
 .nails li { margin: 0 }
+
+@media (max-width: 380px) {
+  fieldset label { gap: 0.2rem; padding-inline: 0.15rem }
+  fieldset strong { font-size: inherit }
+  footer button:not(.icon) { min-width: 0; height: auto; white-space: normal }
+  .nail { flex: 1 }
+  .extra { flex-wrap: wrap }
+  .extra label { flex-basis: 100% }
+  .extra button { flex: 1 }
+}
