@@ -28,6 +28,8 @@ test "a ride from corner to corner fails, though its wheel measured the full dis
   // The first section is 105 + 42.7 m from corner to corner. The line runs 94 m, makes a quarter
   // turn of radius 5.8 m, and runs 31.7 m.
   expect figures(tab, ".bends strong")[0].is_near(-12.89, 0.3)
+  expect tab.texts(css(".certificate .figure")).size == 3
+  expect tab.bounding_boxes(css(".certificate p:last-child .figure")).all(box => box.height < 30.0)
   the_figures_agree(tab)
   the_map_agrees(tab)
   it_fits_a_phone(tab)
