@@ -46,6 +46,22 @@ pub fn tabbed_to_unseen(tab: BrowserTab) -> List<Text> {
   unseen
 }
 
+// Any small word after a number in the notebook is taken for its unit, and has to be on its line.
+pub fn figures_keep_their_units(tab: BrowserTab) {
+  words = tab.texts(css(".notebook")).join("").split(' ').list()
+  var pairs = List<Text>()
+  for i in 1..words.size {
+    if words[i - 1].bytes.last() is some('0'..='9') and words[i].bytes.first() is some('a'..='z') {
+      pairs.push(words[i - 1..i + 1].join(" "))
+    }
+  }
+
+  expect tab.texts(css(".notebook .figure")).map(figure => figure.split(' ').list()[..2].join(" ")) == pairs
+
+  // Only the certificate's length has a line that's as high as two of the smallest.
+  expect tab.bounding_boxes(css(".notebook .figure:not(.length *)")).all(box => box.height < 30.0)
+}
+
 // The narrowest is what a scroll bar leaves of 320 pixels. The window is wide again afterward.
 pub fn it_fits_a_phone(tab: BrowserTab) {
   for (width, height) in [(390, 800), (360, 640), (320, 640), (305, 640)] {
@@ -54,6 +70,7 @@ pub fn it_fits_a_phone(tab: BrowserTab) {
     expect not tab.overflows_horizontally(css(".notebook, .bends, .readings, fieldset label"))
     expect width < 320 or not tab.overflows_horizontally(css("html"))
     expect tabbed_to_unseen(tab) == []
+    figures_keep_their_units(tab)
   }
 
   tab.resize(1280, 800)

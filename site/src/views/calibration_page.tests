@@ -1,5 +1,8 @@
 import test_tabs { css, role, wait }
-import ../steps { click_map, it_fits_a_phone, open_course, ride_straight, rows, tabbed_to_unseen }
+import ../steps {
+  click_map, figures_keep_their_units, it_fits_a_phone, open_course, ride_straight, rows,
+  tabbed_to_unseen,
+}
 
 with test_tabs
 
@@ -16,6 +19,7 @@ test "two rides give the constant, and open the way to the course" {
   it_fits_a_phone(tab)
   tab.click("Go to the start")
   expect tab.texts(css("[aria-current]")) == ["Ride"]
+  figures_keep_their_units(tab)
 }
 
 test "a fifth ride needs one of the four struck out" {
@@ -51,6 +55,7 @@ test "a crooked ride is pointed out until it's struck out" {
 
   // The detour is 5 m where 4 m would do, and a meter is 11 counts.
   expect tab.has_text(css(".alert"), "These rides differ by 11 counts.")
+  figures_keep_their_units(tab)
   tab.click("Strike out Ride 1")
   expect tab.count(css(".alert")) == 0 and tab.is_disabled("Go to the start")
 }

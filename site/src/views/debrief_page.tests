@@ -4,7 +4,7 @@ import ../rules/courses { Course }
 import ../rules/plan { Point }
 import ../rules/street { Street }
 import ../steps {
-  calibrate, click_map, finish_the_day, it_fits_a_phone, number, open_course, ride_down_the_middle,
+  calibrate, click_map, figures_keep_their_units, finish_the_day, it_fits_a_phone, number, open_course, ride_down_the_middle,
   ride_harbor, ride_harbor_tightly, tabbed_to_unseen,
 }
 
@@ -28,8 +28,6 @@ test "a ride from corner to corner fails, though its wheel measured the full dis
   // The first section is 105 + 42.7 m from corner to corner. The line runs 94 m, makes a quarter
   // turn of radius 5.8 m, and runs 31.7 m.
   expect figures(tab, ".bends strong")[0].is_near(-12.89, 0.3)
-  expect tab.texts(css(".certificate .figure")).size == 3
-  expect tab.bounding_boxes(css(".certificate p:last-child .figure")).all(box => box.height < 30.0)
   the_figures_agree(tab)
   the_map_agrees(tab)
   it_fits_a_phone(tab)
@@ -126,6 +124,7 @@ fn bends_in(tab: BrowserTab, color: Color) -> List<Int> {
 
 fn the_figures_agree(tab: BrowserTab, course: Course = :harbor) {
   (ledger, length) = (figures(tab, ".ledger dd"), figures(tab, ".length")[0])
+  figures_keep_their_units(tab)
   expect ledger[5] == length and ledger[..5].sum().is_near(length, 1e-6)
   expect figures(tab, ".markers dd")[course.markers().size - 1] == length
   margin = length - F64(course.meters)

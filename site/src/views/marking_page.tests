@@ -1,5 +1,5 @@
 import test_tabs { BrowserTab, css, wait }
-import ../steps { calibrate, click_map, it_fits_a_phone, number, open_course, reading, ride_harbor }
+import ../steps { calibrate, click_map, figures_keep_their_units, it_fits_a_phone, number, open_course, reading, ride_harbor }
 
 with test_tabs
 
@@ -166,6 +166,7 @@ fn bad_counts_are_refused(tab: BrowserTab) {
     tab.type("Extra counts", typed)
     tab.press("enter")
     expect status(tab).starts_with(words) and tab.is_disabled("Nail the 250 m marker")
+    figures_keep_their_units(tab)
   }
 
   expect tab.count(css(".badge")) == 0 and tab.count(css(".pin")) == 0

@@ -1,6 +1,6 @@
 import test_tabs { css, wait }
 import ../steps {
-  calibrate, click_map, number, open_course, reading, ride_almost_all_of, ride_harbor, rows,
+  calibrate, click_map, figures_keep_their_units, number, open_course, reading, ride_almost_all_of, ride_harbor, rows,
 }
 
 with test_tabs
@@ -24,6 +24,7 @@ test "the sections that are shown add up to what the counter moved" {
   expect tab.texts(css(".celsius")) == ["23 °C"]
   expect tab.has_text("Notebook", "It’s 12 degrees warmer")
     and tab.has_text("Notebook", "was 11,274 counts")
+  figures_keep_their_units(tab)
 }
 
 test "whatever she's still holding at the end of the ride, she's shown the whole course" {
