@@ -56,7 +56,8 @@ pub fn figures_keep_their_units(tab: BrowserTab) {
     }
   }
 
-  expect tab.texts(css(".notebook .figure")).map(figure => figure.split(' ').list()[..2].join(" ")) == pairs
+  expect tab.texts(css(".notebook .figure")).map(figure => figure.split(' ').list()[..2].join(" "))
+    == pairs
 
   // Only the certificate's length has a line that's as high as two of the smallest.
   expect tab.bounding_boxes(css(".notebook .figure:not(.length *)")).all(box => box.height < 30.0)

@@ -4,6 +4,7 @@ import ../rules/counter { Logbook }
 import ../rules/survey { constant_of }
 import ../state/handlebars
 import ../state/session
+import ./prose { Prose }
 import ./readings { Entry, Readings }
 
 // Careful rides of the straight differ by no more counts than this.
@@ -47,7 +48,7 @@ pub view CalibrationPage() {
 view MorningBrief() {
   <h2>"Learn your counter"</h2>
   <p>
-    "The counter knows only clicks. Two nails by the river are exactly {straight_meters} m apart. "
+    <Prose text="The counter knows only clicks. Two nails by the river are exactly {straight_meters} m apart. "/>
     "Ride between them "
     <strong>"two to four times"</strong>
     " to find how many counts make a kilometer."
@@ -60,8 +61,8 @@ view AfternoonBrief() {
 
   <h2>"The day has warmed"</h2>
   <p>
-    "It’s {(course.afternoon_celsius - course.morning_celsius).to_fixed(0)} degrees warmer, and the tire has swelled. "
-    "This morning a kilometer was {constant.with_commas()} counts. "
+    <Prose text="It’s {(course.afternoon_celsius - course.morning_celsius).to_fixed(0)} degrees warmer, and the tire has swelled. "/>
+    <Prose text="This morning a kilometer was {constant.with_commas()} counts. "/>
     "Ride the straight " <strong>"two to four times"</strong> " to see what it is now."
   </p>
 }
@@ -72,14 +73,12 @@ view Constant(rides: [Logbook]) {
   spread = counts[counts.size - 1] - counts[0]
 
   <p class="sum">
-    <span>
-      "{counts.sum().with_commas()} counts in {(rides.size * straight_meters).with_commas()} m, rounded up:"
-    </span>
-    <strong>"{constant.with_commas()} counts per km"</strong>
+    <Prose text="{counts.sum().with_commas()} counts in {(rides.size * straight_meters).with_commas()} m, rounded up:"/>
+    <strong><Prose text="{constant.with_commas()} counts per km"/></strong>
   </p>
   if spread > usual_spread {
     <p class="alert warning" role="status">
-      "These rides differ by {spread} counts. Strike out the longest, and ride it again."
+      <Prose text="These rides differ by {spread} counts. Strike out the longest, and ride it again."/>
     </p>
   }
 }

@@ -25,5 +25,4 @@ h3 { margin-top: 0.4rem; font: 700 1.2rem var(--font-heading) }
 dl { display: block; margin: 0; font-variant-numeric: tabular-nums }
 dl div { display: flex; justify-content: space-between; gap: 1rem; padding: 0.2rem 0.45rem }
 dt, dd { margin: 0; color: inherit; font: inherit }
-dd { white-space: nowrap }
 .ledger div:last-child { border-top: 1px solid; font-weight: 700 }

@@ -6,13 +6,14 @@ import ../state/session
 import ./advice { advice }
 import ./bends_table { BendsTable }
 import ./figures { marker_name, meters, signed_meters }
+import ./prose { Prose }
 
 pub view DebriefPage(report: Report) {
   bends = session.day.road.bends
 
   <Certificate report={report}/>
   <ul class="advice">
-    for line in advice(report, bends) { <li>{line}</li> }
+    for line in advice(report, bends) { <li><Prose text={line}/></li> }
   </ul>
   <h3>"Bend by bend"</h3>
   <p class="muted">
@@ -53,11 +54,11 @@ view Certificate(report: Report) {
 
   <div class="certificate" class.short={is_short}>
     <h2>{headline(report.verdict)}</h2>
-    <p class="length">"{meters(report.length)} m"</p>
+    <p class="length"><Prose text="{meters(report.length)} m"/></p>
     <p>
-      "The shortest legal line is {meters(report.margin().abs())} m "
+      <Prose text="The shortest legal line is {meters(report.margin().abs())} m "/>
       if is_short { "under" } else { "over" }
-      " the advertised {report.advertised_meters.with_commas()} m."
+      <Prose text=" the advertised {report.advertised_meters.with_commas()} m."/>
     </p>
   </div>
 }
@@ -74,5 +75,5 @@ view Ledger(report: Report) {
 }
 
 view Line(words: Str, figure: Str) {
-  <div><dt>{words}</dt><dd>"{figure} m"</dd></div>
+  <div><dt><Prose text={words}/></dt><dd><Prose text="{figure} m"/></dd></div>
 }

@@ -4,8 +4,8 @@ import ../rules/courses { Course }
 import ../rules/plan { Point }
 import ../rules/street { Street }
 import ../steps {
-  calibrate, click_map, figures_keep_their_units, finish_the_day, it_fits_a_phone, number, open_course, ride_down_the_middle,
-  ride_harbor, ride_harbor_tightly, tabbed_to_unseen,
+  calibrate, click_map, figures_keep_their_units, finish_the_day, it_fits_a_phone, number,
+  open_course, ride_down_the_middle, ride_harbor, ride_harbor_tightly, tabbed_to_unseen,
 }
 
 with test_tabs

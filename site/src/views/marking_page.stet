@@ -7,6 +7,7 @@ import ../state/placing
 import ../state/session
 import ./clicks { Clicks }
 import ./figures { marker_name }
+import ./prose { Prose }
 
 pub view MarkingPage() {
   constants = session.day.constants() else return
@@ -21,7 +22,7 @@ pub view MarkingPage() {
   <ul class="nails" aria-label="Nails so far">
     for nail in session.day.nails key nail.meters {
       <li class="badge">
-        "{marker_name(nail.meters, session.day.course.meters)} at {nail.counts.with_commas()}"
+        <Prose text="{marker_name(nail.meters, session.day.course.meters)} at {nail.counts.with_commas()}"/>
       </li>
     }
   </ul>
@@ -79,14 +80,14 @@ view NextMarker(distance: Int, constants: Constants) {
   due = session.day.counts_due() else return
 
   <p class="sum">
-    <span>
-      "{distance.with_commas()} m at {constants.working.with_commas()} per km, rounded up:"
-    </span>
-    <strong>"{due.with_commas()} counts from the start"</strong>
+    <Prose text="{distance.with_commas()} m at {constants.working.with_commas()} per km, rounded up:"/>
+    <strong><Prose text="{due.with_commas()} counts from the start"/></strong>
   </p>
   <form on.submit={drive_nail()}>
     <ExtraCounts constant={constants.plain}/>
-    <p role="status" class.danger={problem() is not none}>{problem() else position(constants)}</p>
+    <p role="status" class.danger={problem() is not none}>
+      <Prose text={problem() else position(constants)}/>
+    </p>
   </form>
 }
 
@@ -116,7 +117,7 @@ view NailButton() {
     match session.day.next_marker() {
       none => "Every nail is in"
       some(distance) if distance == session.day.course.meters => "Nail the finish"
-      some(distance) => "Nail the {distance.with_commas()} m marker"
+      some(distance) => <Prose text="Nail the {distance.with_commas()} m marker"/>
     }
   </button>
 }
@@ -127,7 +128,7 @@ fn drive_nail() {
 
 view ExtraCounts(constant: Int) {
   <p class="muted">
-    "Rode wide? Add about {constant / 1000} counts for each meter you think you’ve wasted so far, or click your trail on the map."
+    <Prose text="Rode wide? Add about {constant / 1000} counts for each meter you think you’ve wasted so far, or click your trail on the map."/>
   </p>
   <div class="extra">
     <label>

@@ -1,5 +1,8 @@
 import test_tabs { BrowserTab, css, wait }
-import ../steps { calibrate, click_map, figures_keep_their_units, it_fits_a_phone, number, open_course, reading, ride_harbor }
+import ../steps {
+  calibrate, click_map, figures_keep_their_units, it_fits_a_phone, number, open_course, reading,
+  ride_harbor,
+}
 
 with test_tabs
 

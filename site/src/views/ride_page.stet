@@ -2,6 +2,7 @@
 import ../rules/counter { Logbook }
 import ../rules/plan { Bend }
 import ../state/session
+import ./prose { Prose }
 import ./readings { Entry, Readings }
 
 pub view RidePage() {
@@ -27,7 +28,7 @@ pub view RidePage() {
         if @is_finished { "The whole ride" } else { "So far" }
         ", {@logbook.latest().with_commas()} − {@logbook.first().with_commas()}:"
       </span>
-      <strong>"{@logbook.whole_ride().with_commas()} counts"</strong>
+      <strong><Prose text="{@logbook.whole_ride().with_commas()} counts"/></strong>
     </p>
   }
   <footer>
@@ -62,7 +63,7 @@ view Brief() {
       " brakes."
     </li>
     <li>
-      "Brush a curb or the cones, and you’ll follow them at the legal 30 cm. Steer hard beyond them, and you’ll go over."
+      <Prose text="Brush a curb or the cones, and you’ll follow them at the legal 30 cm. Steer hard beyond them, and you’ll go over."/>
     </li>
   </ul>
 }

@@ -1,6 +1,7 @@
 import test_tabs { css, wait }
 import ../steps {
-  calibrate, click_map, figures_keep_their_units, number, open_course, reading, ride_almost_all_of, ride_harbor, rows,
+  calibrate, click_map, figures_keep_their_units, number, open_course, reading, ride_almost_all_of,
+  ride_harbor, rows,
 }
 
 with test_tabs
