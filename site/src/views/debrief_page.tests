@@ -63,7 +63,9 @@ fn debrief_down_the_middle(course: Course) -> BrowserTab {
   calibrate(tab, "Go to the start")
   ride_down_the_middle(tab, course)
   it_fits_a_phone(tab)
+  the_labels_are_clear(tab)
   finish_the_day(tab, course: course)
+  the_labels_are_clear(tab)
 
   expect tab.texts(css(".certificate h2")) == ["Failed: a short course"]
   the_figures_agree(tab, course: course)
@@ -84,6 +86,12 @@ test "a day down the middle of Heron Park ends in a debrief that adds up" {
   set_time_limit(10m)
   tab = debrief_down_the_middle(:park)
   expect bends_in(tab, :green) == []
+}
+
+test "a day down the middle of Harbor Kilometer has every bend red" {
+  set_time_limit(10m)
+  tab = debrief_down_the_middle(:harbor)
+  expect bends_in(tab, :red).size == 9 and not tab.has_text("Notebook", "chalk lines")
 }
 
 test "a cut across the sidewalk is green, and the bends that she rode wide are red" {
@@ -151,6 +159,25 @@ fn the_map_agrees(tab: BrowserTab) {
   wait(3s)
   box = (tab.attribute("Map", "viewBox") else "").split(' ').list().map(number)
   expect (box[0] + box[2] / 2.0 - 190.0).hypot(box[1] + box[3] / 2.0 - 35.0) < 4.0 and box[3] < 90.0
+}
+
+// Once the map has settled on the whole course, each label is whole and uncovered.
+fn the_labels_are_clear(tab: BrowserTab) {
+  tab.resize(1280, 800)
+  wait(3s)
+  (map, words) = (tab.bounding_box("Map"), tab.texts(css(".sign")))
+  boxes = tab.bounding_boxes(css(".sign"))
+  var faults = List<Text>()
+  for i, box in boxes {
+    is_whole = map.x <= box.x <= map.x + map.width - box.width
+      and map.y <= box.y <= map.y + map.height - box.height
+    if not is_whole { faults.push("{words[i]} is cut off") }
+    for under in 0..i {
+      if box.overlaps(boxes[under]) { faults.push("{words[i]} covers {words[under]}") }
+    }
+  }
+
+  expect boxes.size > 10 and faults == []
 }
 
 fn drawn_points(tab: BrowserTab, selector: Str) -> List<Point> {
