@@ -105,8 +105,8 @@ pub fn ride_harbor(tab: BrowserTab) {
 }
 
 // Clicks just where the shortest line goes: at three points of each bend, and along the straights.
-pub fn ride_harbor_tightly(tab: BrowserTab) {
-  road = Street(Course.harbor.plan())
+pub fn ride_tightly(tab: BrowserTab, course: Course) {
+  road = Street(course.plan())
   points = TautLine(road, road.end()).points()
   var from = points[0]
   for i, point in points {

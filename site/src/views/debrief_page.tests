@@ -5,7 +5,7 @@ import ../rules/plan { Point }
 import ../rules/street { Street }
 import ../steps {
   calibrate, click_map, figures_keep_their_units, finish_the_day, it_fits_a_phone, number,
-  open_course, ride_down_the_middle, ride_harbor, ride_harbor_tightly, tabbed_to_unseen,
+  open_course, ride_down_the_middle, ride_harbor, ride_tightly, tabbed_to_unseen,
 }
 
 with test_tabs
@@ -42,8 +42,10 @@ test "a careful ride is certified with no extra counts" {
   set_time_limit(5m)
   tab = open_course()
   calibrate(tab, "Go to the start")
-  ride_harbor_tightly(tab)
+  ride_tightly(tab, :harbor)
+  the_labels_are_clear(tab)
   finish_the_day(tab, extra: 0)
+  the_labels_are_clear(tab)
 
   expect tab.texts(css(".certificate h2")) == ["Certified: spot on"]
   expect figures(tab, ".markers dd").map(F64.floor) == [250.0, 500.0, 750.0, 1000.0]
@@ -55,6 +57,20 @@ test "a careful ride is certified with no extra counts" {
   tab.reload()
   expect tab.texts(css("li:first-child .best")) == ["Certified · best +{margin.to_fixed(2)} m"]
   expect tab.count(css(".best")) == 1
+}
+
+test "along the shortest line of each longer course, no label is hidden and no bend is green" {
+  set_time_limit(10m)
+  course = each(Course.old_town, Course.park)
+  tab = open_course(title: course.title)
+  calibrate(tab, "Go to the start")
+  ride_tightly(tab, course)
+  the_labels_are_clear(tab)
+  finish_the_day(tab, course: course)
+  the_labels_are_clear(tab)
+
+  expect tab.texts(css(".certificate h2")) == ["Certified: spot on"]
+  expect bends_in(tab, :green) == []
 }
 
 // Works a day with a ride near the middle, which fails on any course.
@@ -167,17 +183,22 @@ fn the_labels_are_clear(tab: BrowserTab) {
   wait(3s)
   (map, words) = (tab.bounding_box("Map"), tab.texts(css(".sign")))
   boxes = tab.bounding_boxes(css(".sign"))
+  panels = tab.bounding_boxes(css(".dashboard, .legend, .zoom"))
   var faults = List<Text>()
   for i, box in boxes {
     is_whole = map.x <= box.x <= map.x + map.width - box.width
       and map.y <= box.y <= map.y + map.height - box.height
     if not is_whole { faults.push("{words[i]} is cut off") }
+    if panels.any(panel => panel.overlaps(box)) { faults.push("{words[i]} is behind a panel") }
     for under in 0..i {
       if box.overlaps(boxes[under]) { faults.push("{words[i]} covers {words[under]}") }
     }
   }
 
   expect boxes.size > 10 and faults == []
+
+  // A line that was drawn after a label could run through it.
+  expect tab.count(css("#map :is(.sign, :has(.sign)) ~ :is(path, :has(path))")) == 0
 }
 
 fn drawn_points(tab: BrowserTab, selector: Str) -> List<Point> {
