@@ -6,16 +6,18 @@ import extra/gestures
 import ../rules/calibration
 import ../rules/plan { Point }
 import ../rules/street { Street }
+import ../rules/survey { Stage }
 import ../state/handlebars
 import ../state/placing
 import ../state/session
 import ../state/viewport
 import ./dashboard { Dashboard, MiniMap }
-import ./nails { Nails }
+import ./labels { Label }
+import ./nails { Nails, Pin, nail_labels }
 import ./pulled_line { Legend, PulledLine }
 import ./rider { Rider }
 import ./scenery { Scenery }
-import ./signs { BendSign, Checkpoints, CrossLine }
+import ./signs { Checkpoints, CrossLine, Signs }
 import ./trail { Trail }
 
 var pointers = gestures.Pointers()
@@ -25,6 +27,9 @@ pub view FieldMap() {
 
   live road = session.day.road
   live site = if session.day.is_calibrating() { none } else { some(session.day.course) }
+  live stage = session.day.stage
+  live on_street = street_labels(@road, @stage)
+  live shown = @on_street + nail_labels()
 
   task measure {
     await page.watch_rect("#map", found => {
@@ -60,20 +65,18 @@ pub view FieldMap() {
       on.keydown={viewport.move_by_key(event)}
     >
       <Scenery course={@site} daytime={session.day.daytime().round_to(1)}/>
-      if session.day.is_calibrating() {
-        <StraightSigns road={@road}/>
-      } else {
-        <CourseSigns road={@road}/>
-      }
-      if viewport.is_following() {
-        <Rider hovered={@hovered}/>
-      } else {
-        <Trail samples={session.day.ride.trail}/>
-      }
+      if not session.day.is_calibrating() { <Checkpoints road={@road}/> }
+      <CrossLine road={@road} progress={0.0}/>
+      if @stage is not (:marking | :debrief) { <CrossLine road={@road} progress={@road.end()}/> }
+      if not viewport.is_following() { <Trail samples={session.day.ride.trail}/> }
       <Nails/>
       if session.report is some(report) {
-        <PulledLine report={report} road={@road} ride={session.day.ride}/>
+        <PulledLine report={report} road={@road} ride={session.day.ride} others={@shown}/>
+      } else {
+        <Signs road={@road} shown={@shown}/>
       }
+      if viewport.is_following() { <Rider hovered={@hovered}/> }
+      <Pin/>
     </svg>
     if reading() is some(shown) { <Dashboard reading={shown}/> }
     if session.day.stage == :riding and session.day.can_ride() { <MiniMap road={@road}/> }
@@ -133,18 +136,17 @@ view ZoomButtons() {
   </div>
 }
 
-view StraightSigns(road: Street) {
-  <CrossLine road={road} progress={0.0} words="Near nail"/>
-  <CrossLine road={road} progress={road.end()} words="Far nail · {calibration.straight_meters} m"/>
-}
-
-view CourseSigns(road: Street) {
-  <Checkpoints road={road}/>
-  <CrossLine road={road} progress={0.0} words="Start"/>
-  if session.day.stage == :riding {
-    <CrossLine road={road} progress={road.end()} words="End of ride"/>
-    for i, bend in road.bends key i {
-      <BendSign road={road} index={i} words="{i + 1} {bend.name}"/>
-    }
+fn street_labels(road: Street, stage: Stage) -> List<Label> {
+  match stage {
+    :morning | :afternoon => [
+      labels.at_line(road, 0.0, "Near nail"),
+      labels.at_line(road, road.end(), "Far nail · {calibration.straight_meters} m"),
+    ]
+    :riding => [labels.at_line(road, 0.0, "Start"), labels.at_line(road, road.end(), "End of ride")]
+      + List.filled_by(
+        road.bends.size,
+        i => labels.at_bend(road, i, "{i + 1} {road.bends[i].name}"),
+      )
+    :marking | :debrief => [labels.at_line(road, 0.0, "Start")]
   }
 }

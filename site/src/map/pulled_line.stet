@@ -1,6 +1,6 @@
 // The debrief's drawing. A string is laid along the ride, and pulled tight from start to finish.
 import ../rules/outcome { Outcome, outcome }
-import ../rules/plan { Point }
+import ../rules/plan { Point, Slice }
 import ../rules/report { Report, gain }
 import ../rules/ride { Ride, Sample }
 import ../rules/street { Street }
@@ -8,19 +8,31 @@ import ../rules/taut_line
 import ../state/frames { each_frame, prefers_stillness }
 import ../state/viewport
 import ../views/figures { signed_meters }
+import ./labels { Label, Tone }
 import ./paths
-import ./signs { BendSign, Sign, Tone }
+import ./signs { Signs }
 
 const pulling_seconds = 2.8
 
 // The part of the string that's on the move at any moment.
 const wave = 0.25
 
-pub view PulledLine(report: Report, road: Street, ride: Ride) {
+// Its labels appear as the string is pulled, and give way to the `others` on the map.
+pub view PulledLine(report: Report, road: Street, ride: Ride, others: List<Label>) {
   var pulled = if prefers_stillness() { 1.0 } else { 0.0 }
 
   live taut = report.line.points()
   live slack = slack_points(ride.trail, report.finish, @taut.size)
+  live figures = bend_labels(report, road)
+  live figures_shown = (@pulled * F64(@figures.size)).to_int_clamped(0, @figures.size)
+
+  // Where the finish would be on a course of exactly its distance.
+  live true_finish = road.slice_at(taut_line.progress_for(road, report.advertised_meters))
+  live last_label: List<Label> = if @pulled == 1.0 {
+    [true_label(@true_finish, road, report)]
+  } else {
+    []
+  }
 
   task pull {
     run while @pulled < 1.0
@@ -33,13 +45,17 @@ pub view PulledLine(report: Report, road: Street, ride: Ride) {
   <path class="between" d={paths.polygon(@slack + string.reversed())}/>
   <path class="string" d={paths.line(string)}/>
   if @pulled == 1.0 {
-    <TrueFinish road={road} meters={report.advertised_meters}/>
+    ends = [@true_finish.point(-road.half_width), @true_finish.point(road.half_width)]
+    <path class="true-finish" d={paths.line(ends)}/>
   }
-  <g class="bend-signs">
-    for i, bend in report.bends if @pulled >= F64(i + 1) / F64(report.bends.size) key i {
-      <BendSign road={road} index={i} words={label(i, gain(bend))} tone={tone_for(outcome(bend))}/>
-    }
-  </g>
+  <Signs road={road} shown={others + @figures[..@figures_shown] + @last_label}/>
+}
+
+fn bend_labels(report: Report, road: Street) -> List<Label> {
+  List.filled_by(report.bends.size, i => {
+    bend = report.bends[i]
+    labels.at_bend(road, i, label(i, gain(bend)), tone: tone_for(outcome(bend)))
+  })
 }
 
 // A small map has room only for the figure.
@@ -54,14 +70,15 @@ table tone_for(found: Outcome) -> Tone {
   :neither => :plain
 }
 
-// Where the finish would be on a course of exactly its distance. Its label is across the road from
-// hers, which may be very near.
-view TrueFinish(road: Street, meters: Int) {
-  slice = road.slice_at(taut_line.progress_for(road, meters))
-  (left, right) = (slice.point(-road.half_width), slice.point(road.half_width))
-
-  <path class="true-finish" d={paths.line([left, right])}/>
-  <Sign at={left} away={-slice.right} words="True {meters.with_commas()} m" tone={:line}/>
+// The true finish's label is across the road from hers, which may be very near.
+fn true_label(slice: Slice, road: Street, report: Report) -> Label {
+  Label {
+    at: slice.point(-road.half_width),
+    away: -slice.right,
+    words: "True {report.advertised_meters.with_commas()} m",
+    tone: :line,
+    group: :ends,
+  }
 }
 
 // A point of the ride for each point of the line: where she first passed each slice, and the

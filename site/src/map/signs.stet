@@ -1,30 +1,43 @@
 // The paint on the road, and the labels beside it.
-import ../rules/plan { Point, Slice }
+import ../rules/plan { Slice }
 import ../rules/street { Street }
 import ../state/viewport
+import ./labels { Group, Label, Placed, arrange, height }
 import ./paths
 
-pub type Tone = plain | dark | accent | line | lost | gained
+// All the map's labels are drawn at once, since each has to keep clear of the rest. They keep their
+// size as the map is zoomed, but shrink a little when it's so small that they would crowd it.
+pub view Signs(road: Street, shown: List<Label>) {
+  live bounds = road.bounds()
+  live scale = viewport.meters_per_pixel * (0.75 / viewport.meters_per_pixel).clamp(0.68, 1.0)
+  live arranged = arrange(shown, viewport.area_around(@bounds), @scale)
 
-// A label that stands clear of its point, in the direction `away`. It keeps its size as the map is
-// zoomed, but shrinks a little when the map is so small that labels would crowd it.
-pub view Sign(at: Point, away: Point, words: Str, tone: Tone = :plain) {
-  width = F64(words.char_count()) * 7.2 + 16.0
-  (x, y) = (away.x * (width / 2.0 + 5.0), away.y * 17.0)
-  shrink = (0.75 / viewport.meters_per_pixel).clamp(0.68, 1.0)
+  for group in Group.all {
+    <g class={group.class}>
+      for i, placed in @arranged if placed.label.group == group key i {
+        <Sign placed={placed} scale={@scale}/>
+      }
+    </g>
+  }
+}
 
-  <g class="sign sign-{tone.name}" transform={paths.pinned(at, viewport.meters_per_pixel * shrink)}>
-    <rect x={x - width / 2.0} y={y - 11.0} width={width} height="22" rx="11"/>
-    <text x={x} y={y + 4.5}>{words}</text>
+view Sign(placed: Placed, scale: F64) {
+  (label, middle) = (placed.label, placed.offset)
+
+  <g class="sign sign-{label.tone.name}" transform={paths.pinned(label.at, scale)}>
+    <rect
+      x={middle.x - label.width() / 2.0}
+      y={middle.y - height / 2.0}
+      width={label.width()}
+      height={height}
+      rx={height / 2.0}
+    />
+    <text x={middle.x} y={middle.y + 4.5}>{label.words}</text>
   </g>
 }
 
-// A line across the road, with a label at one end.
-pub view CrossLine(road: Street, progress: F64, words: Str, tone: Tone = :dark) {
-  slice = road.slice_at(progress)
-
-  <path class="cross-line" d={across(slice, road.half_width)}/>
-  <Sign at={slice.point(road.half_width)} away={slice.right} words={words} tone={tone}/>
+pub view CrossLine(road: Street, progress: F64) {
+  <path class="cross-line" d={across(road.slice_at(progress), road.half_width)}/>
 }
 
 fn across(slice: Slice, half_width: F64) -> Text {
@@ -42,18 +55,4 @@ pub view Checkpoints(road: Street) {
       transform={paths.facing(slice.center, slice.forward())}
     />
   }
-}
-
-// A label on the outside of a bend, where it won't hide the line.
-pub view BendSign(road: Street, index: Size, words: Str, tone: Tone = :plain) {
-  bend = road.bends[index]
-  slice = road.slices[bend.apex()]
-  outside = -bend.turn.sign()
-
-  <Sign
-    at={slice.point(outside * (road.half_width + 1.0))}
-    away={slice.right * outside}
-    words={words}
-    tone={tone}
-  />
 }

@@ -46,6 +46,14 @@ fn close_up(index: Size) -> Camera {
 
 pub fn point_under(pixel: Point) -> Point { @shown.point_under(pixel, @size) }
 
+// The corners of what's in sight with all of these bounds in view, or from further out if she is.
+// It stays put as she pans, so a label that keeps to it doesn't follow her about.
+pub fn area_around(bounds: (Point, Point)) -> (Point, Point) {
+  whole = camera.fitting(bounds, @size)
+  reach = @size / 2.0 * max(1.0 / whole.scale, @meters_per_pixel)
+  (whole.center - reach, whole.center + reach)
+}
+
 pub fn resize(width: F64, height: F64) {
   if width < 1.0 or height < 1.0 or @size == vec2(width, height) { return }
   @size = vec2(width, height)
