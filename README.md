@@ -5,7 +5,7 @@ counter on its wheel. It has three courses and no server. It's written in Stet, 
 experimental, and has been tried only in Chromium.
 
     stet run --watch    # serves the page, and prints its address
-    stet test           # the page tests need Chromium, and take a few minutes
+    stet test           # the page tests need Chromium, and take about ten minutes
     stet prove
 
 ## How to use it
@@ -74,14 +74,23 @@ that edge. A bend is made of short straight pieces, on the map and in the measur
   Every bend of every course, and 399 markers along each, agree to 1.6 cm with the wheel's track and
   the slow search. Where the finish should have been is only tested too.
 
+### Green is only for a cut
+
+- **Proved:** A bend counts as gained exactly when it shows a gain and a centimeter or more off the
+  roadway in its own section, and as lost exactly when it shows a loss of 10 cm or more. A ride that
+  has recorded nothing off the roadway has no gained bend.
+- **Only tested:** A ride that keeps to the roadway records nothing off it, even along its limits.
+  The table and the map both show a gained bend in green, a lost one in red, and the others plain.
+
 ### The day's work
 
 These are proved:
 
 - The constant is the morning's, the afternoon's or their average, as she chose, with the safety
   factor only if she asked for it. A calibration's constant, the average, the safety factor and the
-  counts for a distance are each rounded up, by less than one. The debrief uses the choices that
-  she nailed the finish with, which can't be changed while that nail is in.
+  counts for a distance are each rounded up, by less than one.
+- Every nail was driven with the calibrations and the choices that the debrief uses. While she's
+  marking, the choices can be changed exactly when no nail is in.
 - Going on moves one stage, and marking comes only after a finished ride and two rides of each
   calibration. The ride that's judged is the one that she rode. Riding again keeps the morning's
   calibration, and clears the afternoon's and the nails.
@@ -90,8 +99,13 @@ These are proved:
 - A course's best is the closest certified result that was entered, and never a short one. Entering
   it and saving it in the browser are only tested.
 
-The bicycle and all that the page shows are only tested. The page tests work a whole day on each
-course, but read back the debrief's map only on Harbor Kilometer.
+The bicycle and all that the page shows are only tested. The page tests work two whole days on each
+course, one along the shortest line and one down the middle. They check that:
+
+- At 1280 by 800, with the whole course in view, every label on the map is whole and uncovered. On a
+  phone, the counter or the legend can still hide one until she moves the map.
+- Every page of the notebook fits a window 320 pixels wide, and keeps each figure with its unit.
+- The string that's drawn has the report's length, which is read back only on Harbor Kilometer.
 
 ## Settled limits
 
@@ -112,8 +126,8 @@ course, but read back the debrief's map only on Harbor Kilometer.
   crossing the chalk lines elsewhere than the line does, and a sentence by the table then says so.
 - The markers share one constant. It and the safety factor are held from the first nail, until she
   undoes every nail or rides again. The extra counts may change between nails.
-- A double click drives one nail, or pulls up one. Clicks a second apart all count, and so does
-  every quick click on the buttons from −10 to +100.
+- A double click or a double tap drives one nail, or pulls up one. Clicks a second apart all count.
+  So does every press of a key, and every quick click on the buttons from −10 to +100.
 - Each bend's section runs from the middle of the straight before it to the middle of the one after,
   to within 2.5 m. The last section ends at the finish, and any bends beyond it are left out.
 - A course that passes is "spot on" within 0.3% of its distance, and "safely long" within 1%, by the
