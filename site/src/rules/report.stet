@@ -78,6 +78,7 @@ pub fn Report.new(road: Street, ride: Ride, nails: [Nail], constants: Constants)
     == max(road.bends.count(bend => F64(bend.first) < result.finish.place.progress), 1)
   claim every i, bend in result.bends { is_section(bend, i, result, road, ride) }
 
+  // No rounding charges a bend with a cut that she never made.
   claim if result.finish.off_limits_meters == 0.0
       and ride.splits.all(sample => sample.off_limits_meters == 0.0) {
     every bend in result.bends { bend.off_limits == 0 }
