@@ -13,6 +13,7 @@ experimental, and has been tried only in Chromium.
 1. **Calibrate.** Ride a 300 m straight two to four times, to learn your counts per kilometer.
 2. **Ride** the shortest line that a runner could take. Click the map to ride to a spot, or hold to
    lead the bicycle. Or use the arrow keys, or W, A, S and D. A pinch stops it, and zooms.
+   Then **add a ride** if you like, for up to three, and compare them section by section.
 3. **Recalibrate,** now that the day has warmed the tire.
 4. **Mark.** Choose a constant, add counts for any meters you wasted, and nail down the markers and
    the finish.
@@ -21,6 +22,24 @@ experimental, and has been tried only in Chromium.
 
 The browser keeps your closest certified result on each course. A day that's under way isn't saved,
 so the browser asks before a reload or a closed tab loses its readings.
+
+### Riding more than once
+
+A real measurer has no taut line, and finds her mistakes by riding again. One ride is enough, but
+each section is **kept** from the ride with the fewest counts there, or the earliest on a tie, so a
+second ride can mend a bend that the first took wide.
+
+- **Riding.** The counter runs on, and each ride meets the same weather. "Start over" drops only the
+  latest ride. If another is finished, you can recalibrate in the middle of one, which drops it. The
+  debrief's "Ride it again" clears them all.
+- **Comparing.** A table ticks the kept figures. A section is kept even if you cut its corner, so
+  until you recalibrate, you can strike out any finished ride but the last one left. The two rides
+  with the smallest totals **agree** if they differ by no more than 0.08% of the smaller. The
+  certificate says whether they do, but that changes neither the verdict nor your best.
+- **Marking.** Counts run along the kept sections in order, and what's left over is counted along
+  the next section's own ride. A count that just uses up a section stays in it. From here on, your
+  trail and the debrief are of the kept sections alone. Where two rides cross a chalk line at
+  different places, nothing is drawn or measured between them.
 
 ## The rules that it keeps
 
