@@ -21,6 +21,9 @@ pub data Agreement {
 
 pub fn Agreement.is_met(self) -> Bool { @difference <= @allowed }
 
+// Where some counts from the start lead, and what that ride's counter read there.
+pub data Position { section: Size, ride: Size, reading: Size }
+
 pub fn Comparison.new(logbooks: [Logbook]) -> Comparison {
   require not logbooks.is_empty() and logbooks[0].readings.size >= 2
   require logbooks.all(logbook => logbook.readings.size == logbooks[0].readings.size)
@@ -64,6 +67,30 @@ pub fn Comparison.kept_total(self) -> Int {
   claim if @logbooks.size == 1 { result == @logbooks[0].whole_ride() }
 
   @kept().sum()
+}
+
+// The counts use up the kept sections in order. One that just uses up a section stays in it.
+pub fn Comparison.locate(self, counts: Int) -> Position {
+  require 0 <= counts <= @kept_total()
+  spec left = counts - @kept()[..result.section].sum()
+  claim result.section < @section_count() and result.ride == @kept_from(result.section)
+  claim (left > 0 or result.section == 0) and 0 <= left <= @kept()[result.section]
+  claim result.reading == @logbooks[result.ride].readings[result.section] + left
+
+  // No count leads to a part of a ride that wasn't kept.
+  spec readings = @logbooks[result.ride].readings
+  claim readings[result.section] <= result.reading <= readings[result.section + 1]
+  claim if @logbooks.size == 1 { result.reading == @logbooks[0].first() + counts }
+
+  kept = @kept()
+  var section: Size = 0, rest = counts
+  while rest > kept[section] {
+    rest -= kept[section]
+    section += 1
+  }
+
+  ride = @kept_from(section)
+  Position { section, ride, reading: @logbooks[ride].readings[section] + rest }
 }
 
 pub fn Comparison.agreement(self) -> Agreement? {

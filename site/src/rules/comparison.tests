@@ -67,3 +67,37 @@ test "every tie goes to the earlier ride, or the first section" {
   expect agreement_of([[50, 70, 30], [50, 50, 50], [40, 40, 70]])
     == Agreement { shortest: 0, runner_up: 1, difference: 0, allowed: 0, section: 1 }
 }
+
+test "a count is read on its own section's ride, and stays in a section that it just uses up" {
+  (counts, section, ride, reading) = each(
+    (0, 0, 0, 110_764),
+    (2477, 1, 1, 125_538),
+    (2478, 2, 0, 113_310),
+    (2820, 2, 0, 113_652),
+    (12_227, 8, 0, 123_061),
+  )
+  expect compared([a, b]).locate(counts) == Position { section, ride, reading }
+}
+
+// Each row has one section's counts on three rides. They're small, so that there are many ties.
+type Rows = List<(u8, u8, u8)> where 1 <= it.size <= 6
+
+test "every count agrees with a walk along the kept sections, one click at a time" (rows: Rows) {
+  rides: List<List<Size>> = [
+    rows.map(row => Int(row.0 % 4)),
+    rows.map(row => Int(row.1 % 4)),
+    rows.map(row => Int(row.2 % 4)),
+  ]
+  found = compared(rides[..each(1, 2, 3)])
+  var clicks = List<Position>()
+  for section in 0..rows.size {
+    figures = found.logbooks.map(logbook => logbook.sections()[section])
+    ride = figures.find(figures.sorted()[0]) else panic("there's no least figure")
+    readings = found.logbooks[ride].readings
+    for reading in readings[section] + 1..=readings[section + 1] {
+      clicks.push(Position { section, ride, reading })
+    }
+  }
+
+  expect clicks == List.filled_by(found.kept_total(), i => found.locate(i + 1))
+}
