@@ -180,17 +180,44 @@ fn stray_between(from: Sample, to: Sample) -> F64 {
   max(rolled * rolled - (to.point - from.point).length_squared(), 0.0).sqrt() / 2.0
 }
 
+// The trail from one split to a later one. It ends right on their chalk lines.
+pub fn Ride.trail_between(self, first: Size, last: Size) -> List<Sample> {
+  require @is_finished and first < last < @splits.size
+  claim if first == 0 and last == @splits.size - 1 { identical(result, @trail) }
+
+  (from, to) = (@splits[first], @splits[last])
+  (is_at_start, is_at_end) = (first == 0, last == @splits.size - 1)
+  var samples = List<Sample>()
+  if not is_at_start { samples.push(from) }
+  for sample in @trail {
+    if (is_at_start or sample.ticks > from.ticks) and (is_at_end or sample.ticks < to.ticks) {
+      samples.push(sample)
+    }
+  }
+
+  if not is_at_end { samples.push(to) }
+  samples
+}
+
 // The moment when the counter had gone this many counts from the start.
 pub fn Ride.at_count(self, road: Street, counts: Int) -> Sample {
   require @is_finished and 0 <= counts <= @counts()
-  claim result.ticks == (@logbook.first() + counts) * ticks_per_count
-  claim if @trail.all(sample => sample.off_limits_meters == 0.0) { result.off_limits_meters == 0.0 }
 
-  ticks = (@logbook.first() + counts) * ticks_per_count
-  index = @trail.partition_point(sample => sample.ticks < ticks)
-  if index == 0 { return @trail[0] }
+  at_reading(@trail, road, @logbook.first() + counts)
+}
 
-  (before, after) = (@trail[index - 1], @trail[index])
+// The moment of a trail when the counter clicked over to this reading.
+pub fn at_reading(trail: [Sample], road: Street, reading: Size) -> Sample {
+  require not trail.is_empty()
+  require trail[0].ticks <= reading * ticks_per_count <= trail[trail.size - 1].ticks
+  claim result.ticks == reading * ticks_per_count
+  claim if trail.all(sample => sample.off_limits_meters == 0.0) { result.off_limits_meters == 0.0 }
+
+  ticks = reading * ticks_per_count
+  index = trail.partition_point(sample => sample.ticks < ticks)
+  if index == 0 { return trail[0] }
+
+  (before, after) = (trail[index - 1], trail[index])
   part = F64(ticks - before.ticks) / F64(after.ticks - before.ticks)
   point = before.point.mix(after.point, part)
   Sample {

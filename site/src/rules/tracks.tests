@@ -54,8 +54,13 @@ pub fn Imprint.toward(self, next: Imprint, part: F64) -> Imprint {
 }
 
 pub fn Tracked.ride_out(edit self, road: Street, style: Style) {
+  @ride_through(road.checkpoints().size, road, style)
+}
+
+// Rides on until she's done this many sections.
+pub fn Tracked.ride_through(edit self, sections: Size, road: Street, style: Style) {
   var glances = 0
-  while not @ride.is_finished {
+  while @ride.splits.size <= sections {
     glances += 1
     (slices_ahead, offset, frames) = match style {
       :over_the_curbs if glances % 20 == 0 => (0.5, if glances % 40 == 0 { 9.0 } else { -9.0 }, 200)
