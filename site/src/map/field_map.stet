@@ -85,11 +85,11 @@ pub view FieldMap() {
   </div>
 }
 
-// While a marker is being placed, the counter shows what it read at that point of the ride.
+// While a marker is being placed, the counter shows what it read there on that section's ride.
 fn reading() -> Int? {
-  ride = session.day.ride
-  if session.day.stage is not (:marking | :debrief) { return ride.counter.reading() }
-  if placing.point is none { none } else { ride.logbook.first() + (try placing.counts) }
+  if session.day.stage is not (:marking | :debrief) { return session.day.ride.counter.reading() }
+  if placing.point is none { return none }
+  session.day.rides.comparison().locate(try placing.counts).reading
 }
 
 fn press(event: PointerEvent) {

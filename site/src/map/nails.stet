@@ -30,7 +30,7 @@ pub fn nail_labels() -> List<Label> {
 }
 
 fn progress_at(nail: Nail) -> F64 {
-  session.day.ride.at_count(session.day.road, nail.counts).place.progress
+  session.day.rides.at_count(session.day.road, nail.counts).place.progress
 }
 
 pub view Pin() {

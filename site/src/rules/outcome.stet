@@ -1,6 +1,6 @@
 // What a bend's figure says of her riding, which gives it its color in the table and on the map.
 import ./report { Constants, Lengths, Nail, Report, gain }
-import ./ride { Ride }
+import ./rides { Rides }
 import ./street { Street }
 
 // A smaller loss than this many centimeters is no fault.
@@ -27,14 +27,20 @@ pub fn is_false_gain(bend: Lengths) -> Bool {
 // Nobody who keeps to the roadway is shown a gain for it.
 pub proof fn a_legal_ride_gains_nowhere(
   road: Street,
-  ride: Ride,
+  rides: Rides,
   nails: [Nail],
   constants: Constants,
 ) {
   require not nails.is_empty()
-  require every sample in ride.trail { sample.off_limits_meters == 0.0 }
-  require every sample in ride.splits { sample.off_limits_meters == 0.0 }
-  claim if Report.new(road, ride, nails, constants) returns made {
+  require every ride in rides.all {
+    every sample in ride.trail { sample.off_limits_meters == 0.0 }
+  }
+
+  require every ride in rides.all {
+    every sample in ride.splits { sample.off_limits_meters == 0.0 }
+  }
+
+  claim if Report.new(road, rides, nails, constants) returns made {
     every bend in made.bends {
       if outcome(bend) returns found { found != :gained }
     }

@@ -37,7 +37,7 @@ fn bends_along(course: Course, is_left: Bool, trip_at: F64? = none) -> List<Leng
   }
 
   nail = Nail { meters: course.meters, counts: tracked.ride.counts() }
-  Report(road, tracked.ride, [nail], Constants { plain: 11_277, working: 11_289 }).bends
+  Report(road, Rides([tracked.ride]), [nail], Constants { plain: 11_277, working: 11_289 }).bends
 }
 
 test "a ride along either limit of any course has no green bend, though it has gains" {

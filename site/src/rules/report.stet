@@ -1,18 +1,19 @@
 // The debrief, which says how long the course really is, and where the difference came from. Its
 // figures are whole centimeters, so that they add up exactly as they're shown.
 import ./calibration { counts_for, millimeters_for }
-import ./ride { Ride, Sample }
+import ./ride { Sample }
+import ./rides { Rides, Rolled }
 import ./street { Street }
 import ./taut_line { TautLine }
 import ./verdict { Verdict, judge }
 
-// A marker for an advertised distance, which was put where the ride had made this many counts.
+// A marker for an advertised distance, which was put this many counts along the kept sections.
 pub data Nail { meters: Int, counts: Int }
 
 // The constant as it was calibrated, and as it was used, with any safety factor.
 pub data Constants { plain: Int, working: Int }
 
-// The lengths of the ride and of the line, either through one bend or all the way from the start.
+// The lengths of the kept sections and of the line, through one bend or all the way from the start.
 pub data Lengths { ridden: Int = 0, line: Int = 0, off_limits: Int = 0 }
 
 pub data MarkerCheck { meters: Int, actual: Int }
@@ -58,11 +59,11 @@ pub fn Report.margin(self) -> Int {
 }
 
 // The last nail is the finish.
-pub fn Report.new(road: Street, ride: Ride, nails: [Nail], constants: Constants) -> Report {
+pub fn Report.new(road: Street, rides: Rides, nails: [Nail], constants: Constants) -> Report {
   require not nails.is_empty()
   claim result.advertised_meters == nails[nails.size - 1].meters
   claim result.line.roadway == road.roadway
-  claim identical(result.finish, ride.at_count(road, nails[nails.size - 1].counts))
+  claim identical(result.finish, rides.at_count(road, nails[nails.size - 1].counts))
   claim result.line == TautLine(road, result.finish.place.progress)
 
   // Each cause has its own figure. The safety factor takes the advertised distance to what was due,
@@ -76,11 +77,12 @@ pub fn Report.new(road: Street, ride: Ride, nails: [Nail], constants: Constants)
   // So has each bend that begins before the finish. No centimeter can move from one to another.
   claim result.bends.size
     == max(road.bends.count(bend => F64(bend.first) < result.finish.place.progress), 1)
-  claim every i, bend in result.bends { is_section(bend, i, result, road, ride) }
+  spec to_finish = rides.rolled_to(road, nails[nails.size - 1].counts)
+  claim every i, bend in result.bends { is_section(bend, i, result, road, rides, to_finish) }
 
   // No rounding charges a bend with a cut that she never made.
   claim if result.finish.off_limits_meters == 0.0
-      and ride.splits.all(sample => sample.off_limits_meters == 0.0) {
+      and rides.all.all(ride => ride.splits.all(sample => sample.off_limits_meters == 0.0)) {
     every bend in result.bends { bend.off_limits == 0 }
   }
 
@@ -89,9 +91,9 @@ pub fn Report.new(road: Street, ride: Ride, nails: [Nail], constants: Constants)
   claim result.markers[nails.size - 1].actual == result.length
 
   nail = nails[nails.size - 1]
-  finish = ride.at_count(road, nail.counts)
+  finish = rides.at_count(road, nail.counts)
   line = TautLine(road, finish.place.progress)
-  whole = lengths_to(finish, line.millimeters())
+  whole = lengths_to(rides.rolled_to(road, nail.counts), line.millimeters())
   planned = believed(counts_for(nail.meters * 1000, constants.working), constants)
   placed = believed(nail.counts, constants)
   Report {
@@ -101,8 +103,8 @@ pub fn Report.new(road: Street, ride: Ride, nails: [Nail], constants: Constants)
     safety: planned - nail.meters * 100,
     placing: placed - planned,
     tire: whole.ridden - placed,
-    bends: split(whole, checkpoints_before(finish, road, ride, line)),
-    markers: nails.map(marker => check(marker, road, ride, line, finish)),
+    bends: split(whole, checkpoints_before(finish, road, rides, line)),
+    markers: nails.map(marker => check(marker, road, rides, line, finish)),
     line,
     finish,
   }
@@ -110,19 +112,26 @@ pub fn Report.new(road: Street, ride: Ride, nails: [Nail], constants: Constants)
 
 // Whether these are the lengths from the checkpoint before bend `i` to the one after it. The first
 // section begins at the start, and the last ends at the finish.
-spec fn is_section(bend: Lengths, i: Int, made: Report, road: Street, ride: Ride) -> Bool {
-  from = if i == 0 { Lengths {} } else { at_checkpoint(i - 1, made, road, ride) }
+spec fn is_section(
+  bend: Lengths,
+  i: Int,
+  made: Report,
+  road: Street,
+  rides: Rides,
+  to_finish: Rolled,
+) -> Bool {
+  from = if i == 0 { Lengths {} } else { at_checkpoint(i - 1, made, road, rides) }
   to = if i == made.bends.size - 1 {
-    lengths_to(made.finish, made.line.millimeters())
+    lengths_to(to_finish, made.line.millimeters())
   } else {
-    at_checkpoint(i, made, road, ride)
+    at_checkpoint(i, made, road, rides)
   }
 
   spans(bend, from, to)
 }
 
-spec fn at_checkpoint(i: Int, made: Report, road: Street, ride: Ride) -> Lengths {
-  lengths_to(ride.splits[i + 1], made.line.tape.millimeters_to(road.checkpoints()[i]))
+spec fn at_checkpoint(i: Int, made: Report, road: Street, rides: Rides) -> Lengths {
+  lengths_to(rides.rolled_through(i + 1), made.line.tape.millimeters_to(road.checkpoints()[i]))
 }
 
 spec fn spans(section: Lengths, from: Lengths, to: Lengths) -> Bool {
@@ -139,35 +148,25 @@ fn believed(counts: Int, constants: Constants) -> Int {
   centimeters(millimeters_for(counts, constants.plain))
 }
 
-fn lengths_to(sample: Sample, line_millimeters: Int) -> Lengths {
+fn lengths_to(rolled: Rolled, line_millimeters: Int) -> Lengths {
   claim result.line == line_millimeters.floor_div(10)
-  claim is_within_a_centimeter(result.ridden, sample.meters)
-  claim is_within_a_centimeter(result.off_limits, sample.off_limits_meters)
-  claim if sample.off_limits_meters == 0.0 { result.off_limits == 0 }
+  claim result.ridden == rolled.ridden.floor_div(10)
+  claim result.off_limits == rolled.off_limits.floor_div(10)
 
   Lengths {
-    ridden: centimeters(street.to_millimeters(sample.meters)),
+    ridden: centimeters(rolled.ridden),
     line: centimeters(line_millimeters),
-    off_limits: centimeters(street.to_millimeters(sample.off_limits_meters)),
-  }
-}
-
-// Floats are only this exact within a range, which here is a thousand kilometers.
-spec fn is_within_a_centimeter(figure: Int, meters: F64) -> Bool {
-  if 0.0 <= meters <= 1e6 {
-    0 <= figure <= 100_000_000 and (F64(figure) - meters * 100.0).abs() < 1.0
-  } else {
-    true
+    off_limits: centimeters(rolled.off_limits),
   }
 }
 
 // A bend that begins after the finish is no part of the course, and gets no section.
-fn checkpoints_before(finish: Sample, road: Street, ride: Ride, line: TautLine) -> List<Lengths> {
+fn checkpoints_before(finish: Sample, road: Street, rides: Rides, line: TautLine) -> List<Lengths> {
   reached = road.bends.count(bend => F64(bend.first) < finish.place.progress)
   checkpoints = road.checkpoints()
   List.filled_by(
     max(reached - 1, 0),
-    i => lengths_to(ride.splits[i + 1], line.millimeters_to(checkpoints[i])),
+    i => lengths_to(rides.rolled_through(i + 1), line.millimeters_to(checkpoints[i])),
   )
 }
 
@@ -206,8 +205,8 @@ fn Lengths.since(self, before: Lengths) -> Lengths {
 
 // A marker is measured along the race's line. One that isn't before the finish, as can happen if
 // she doubled back, needs a line of its own.
-fn check(nail: Nail, road: Street, ride: Ride, line: TautLine, finish: Sample) -> MarkerCheck {
-  progress = ride.at_count(road, nail.counts).place.progress
+fn check(nail: Nail, road: Street, rides: Rides, line: TautLine, finish: Sample) -> MarkerCheck {
+  progress = rides.at_count(road, nail.counts).place.progress
   millimeters = if progress < finish.place.progress {
     line.millimeters_at(road, progress)
   } else {

@@ -1,7 +1,7 @@
 import ./courses { Course }
 import ./fixtures { zigzag }
 import ./plan { Point, Slice }
-import ./ride { ride_through }
+import ./ride { Ride, ride_through }
 import ./slow_search { Search, Way }
 import ./street { Place }
 import ./tracks { Imprint, Style, Tracked, ride_all_of }
@@ -16,7 +16,7 @@ fn down_the_middle() -> Ride {
 fn report_at(ride: Ride, counts: Int) -> Report {
   Report(
     zigzag(),
-    ride,
+    Rides([ride]),
     [Nail { meters: 50, counts: 565 }, Nail { meters: 250, counts }],
     constants,
   )
@@ -47,7 +47,7 @@ test "a course that's shown as exactly 0.3% or 1% long gets the better grade" {
   // These lines are 180.543 m and 171.703 m.
   (meters, counts, length, grade) =
     each((180, 2191, 18_054, Verdict.spot_on), (170, 2072, 17_170, Verdict.safe))
-  report = Report(zigzag(), down_the_middle(), [Nail { meters, counts }], constants)
+  report = Report(zigzag(), Rides([down_the_middle()]), [Nail { meters, counts }], constants)
   expect report.length == length and report.verdict == grade
 }
 
@@ -64,7 +64,7 @@ test "a ride over the sidewalks measures less than the distance, and the course 
 
 test "a constant that's too small shows as the tire's doing" {
   warm = Constants { plain: 11_250, working: 11_250 }
-  report = Report(zigzag(), down_the_middle(), [Nail { meters: 80, counts: 900 }], warm)
+  report = Report(zigzag(), Rides([down_the_middle()]), [Nail { meters: 80, counts: 900 }], warm)
   expect (report.length, report.safety, report.tire) == (7980, 0, -20)
 }
 
@@ -79,7 +79,7 @@ test "every bend of every course agrees with the wheel's track and the slow sear
   tracked =
     ride_all_of(road, each(Style.down_the_middle, Style.over_the_curbs, Style.doubling_back))
   nail = Nail { meters: course.meters, counts: tracked.ride.counts() - 300 }
-  report = Report(road, tracked.ride, [nail], constants)
+  report = Report(road, Rides([tracked.ride]), [nail], constants)
   expect report.bends.size == course.plan().corners.size
 
   finish = tracked.at_click(nail.counts)
@@ -111,7 +111,7 @@ test "a marker anywhere on a course is measured along the shortest line" {
 
   progresses = nails.map(nail => progress_of(tracked.at_click(nail.counts).point, road))
   way = Search(road).shortest_way(road, progresses[399])
-  for i, marker in Report(road, tracked.ride, nails, constants).markers[..399] {
+  for i, marker in Report(road, Rides([tracked.ride]), nails, constants).markers[..399] {
     expect is_rounded(marker.actual, meters_to(road.slice_at(progresses[i]), way))
   }
 }
@@ -121,7 +121,7 @@ test "a finish that's nailed while she doubles back is judged where it stands" {
   ride =
     ride_through(zigzag(), [(80.0, 0.0), (40.0, 0.0), (100.0, 0.0), (100.0, 100.0), (200.0, 100.0)])
   nails = [Nail { meters: 70, counts: 790 }, Nail { meters: 100, counts: 1128 }]
-  report = Report(zigzag(), ride, nails, constants)
+  report = Report(zigzag(), Rides([ride]), nails, constants)
   expect report.verdict == :short and is_about(report.length, 6000)
   expect report.markers.map(marker => marker.actual) == [7005, report.length]
 }

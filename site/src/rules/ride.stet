@@ -199,13 +199,6 @@ pub fn Ride.trail_between(self, first: Size, last: Size) -> List<Sample> {
   samples
 }
 
-// The moment when the counter had gone this many counts from the start.
-pub fn Ride.at_count(self, road: Street, counts: Int) -> Sample {
-  require @is_finished and 0 <= counts <= @counts()
-
-  at_reading(@trail, road, @logbook.first() + counts)
-}
-
 // The moment of a trail when the counter clicked over to this reading.
 pub fn at_reading(trail: [Sample], road: Street, reading: Size) -> Sample {
   require not trail.is_empty()
@@ -228,11 +221,4 @@ pub fn at_reading(trail: [Sample], road: Street, reading: Size) -> Sample {
     off_limits_meters: mix(before.off_limits_meters, after.off_limits_meters, part),
     ticks,
   }
-}
-
-// The counts from the start where the ride came nearest to a point, if it came within reach.
-pub fn Ride.count_near(self, point: Point, reach: F64) -> Int? {
-  near = @trail.filter(sample => (sample.point - point).length() <= reach)
-  nearest = try near.min_by(sample => street.to_millimeters((sample.point - point).length()))
-  nearest.ticks / ticks_per_count - @logbook.first()
 }

@@ -3,6 +3,7 @@ import ./bike { Turn }
 import ./courses { Course }
 import ./fixtures { zigzag }
 import ./plan { Plan }
+import ./rides { Rides }
 import ./tracks { Style, Tracked, ride_all_of }
 
 const cool = Conditions { start_celsius: 10.0, end_celsius: 10.0, top_speed: 28.0 }
@@ -55,19 +56,19 @@ test "the counter goes on adding when she doubles back, and a checkpoint is note
 }
 
 test "a count leads back to where it clicked" {
-  ride = ride_through(straight(), [(300.0, 0.0)])
-  expect ride.at_count(straight(), 0).point.x == 0.0
-  expect ride.at_count(straight(), 1300).point.x.is_near(115.28, 1e-4)
-  expect ride.at_count(straight(), 3383).meters.is_near(299.994, 1e-3)
+  rides = Rides([ride_through(straight(), [(300.0, 0.0)])])
+  expect rides.at_count(straight(), 0).point.x == 0.0
+  expect rides.at_count(straight(), 1300).point.x.is_near(115.28, 1e-4)
+  expect rides.at_count(straight(), 3383).meters.is_near(299.994, 1e-3)
 }
 
 test "a click beside the trail picks the count there, unless it's out of reach" {
   // 115.28 m is 1,300 counts, and at full speed the trail's samples are about five counts apart.
-  ride = ride_through(straight(), [(300.0, 0.0)])
-  expect ride.count_near(vec2(115.28, 2.9), 3.0) is some(1297..=1302)
-  expect ride.count_near(vec2(115.28, 3.1), 3.0) is none
-  expect ride.count_near(vec2(-1.0, 0.0), 3.0) == 0
-  expect ride.count_near(vec2(301.0, 0.0), 3.0) == 3383
+  rides = Rides([ride_through(straight(), [(300.0, 0.0)])])
+  expect rides.count_near(vec2(115.28, 2.9), 3.0) is some(1297..=1302)
+  expect rides.count_near(vec2(115.28, 3.1), 3.0) is none
+  expect rides.count_near(vec2(-1.0, 0.0), 3.0) == 0
+  expect rides.count_near(vec2(301.0, 0.0), 3.0) == 3383
 }
 
 test "every count of every course leads back to where the wheel was" {
@@ -98,10 +99,11 @@ test "every count leads back to the wheel, however she steers through a bend" (m
 
 // The most meters by which any count's point, place or distance differs from the wheel's own track.
 fn worst_miss(road: Street, tracked: Tracked) -> F64 {
+  rides = Rides([tracked.ride])
   var worst = 0.0
   for counts in 0..=tracked.ride.counts() {
     wheel = tracked.at_click(counts)
-    found = tracked.ride.at_count(road, counts)
+    found = rides.at_count(road, counts)
     for miss in [
       (found.point - wheel.point).length(),
       (road.point_at(found.place) - wheel.point).length(),

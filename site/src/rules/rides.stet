@@ -22,6 +22,13 @@ pub fn Rides.new(all: [Ride]) -> Rides {
   Rides { all }
 }
 
+pub fn Rides.add(edit self, ride: Ride) {
+  require ride.is_finished and (@all.is_empty() or ride.splits.size == @all[0].splits.size)
+  claim identical(@all, old @all + [ride])
+
+  @all.push(ride)
+}
+
 // This and all that follows need at least one ride.
 pub fn Rides.comparison(self) -> Comparison {
   claim result.logbooks.size == @all.size
@@ -109,10 +116,28 @@ fn Rides.kept_ride(self, section: Size) -> read Ride { @all[@comparison().kept_f
 
 // This is from the chalk line where a section begins to a sample of its kept ride.
 fn Rides.rolled_within(self, section: Size, to: Sample) -> Rolled {
-  from = @kept_ride(section).splits[section]
+  (before, after) = (rolled_by(@kept_ride(section).splits[section]), rolled_by(to))
+  Rolled { ridden: after.ridden - before.ridden, off_limits: after.off_limits - before.off_limits }
+}
+
+// This is from the start of the sample's own ride.
+fn rolled_by(sample: Sample) -> Rolled {
+  claim is_within_a_millimeter(result.ridden, sample.meters)
+  claim is_within_a_millimeter(result.off_limits, sample.off_limits_meters)
+  claim if sample.off_limits_meters == 0.0 { result.off_limits == 0 }
+
   Rolled {
-    ridden: to_millimeters(to.meters) - to_millimeters(from.meters),
-    off_limits: to_millimeters(to.off_limits_meters) - to_millimeters(from.off_limits_meters),
+    ridden: to_millimeters(sample.meters),
+    off_limits: to_millimeters(sample.off_limits_meters),
+  }
+}
+
+// Floats are only this exact within a range, which here is a thousand kilometers.
+spec fn is_within_a_millimeter(figure: Int, meters: F64) -> Bool {
+  if 0.0 <= meters <= 1e6 {
+    0 <= figure <= 1_000_000_000 and (F64(figure) - meters * 1000.0).abs() < 1.0
+  } else {
+    true
   }
 }
 

@@ -6,6 +6,7 @@ import ./counter { Logbook }
 import ./courses { Course }
 import ./report { Constants, Nail, Report }
 import ./ride { Conditions, Ride }
+import ./rides { Rides }
 import ./roadway { units_per_millimeter }
 import ./street { Place, Street }
 import ./tape
@@ -36,14 +37,16 @@ data Workings { method: Method, morning: List<Logbook>, afternoon: List<Logbook>
 pub type Survey {
   pub readonly course: Course,
   pub readonly stage: Stage = :morning,
-  // The street that she's on, and her ride along it. From marking on, they're the course's again.
+  // The street that she's on, and her latest ride along it. From marking on, they're the course's
+  // again.
   pub readonly road: Street,
   pub readonly ride: Ride,
+  // The rides of the course that count. Nothing is marked or judged by any other.
+  pub readonly rides: Rides = Rides([]),
   pub readonly morning: List<Logbook> = [],
   pub readonly afternoon: List<Logbook> = [],
   pub readonly method: Method = Method {},
   pub readonly nails: List<Nail> = [],
-  course_ride: Ride? = none,
   is_outward: Bool = true,
   // There's one of these for each nail.
   nailed_with: ProofOnly<List<Workings>> = proof_only([]),
@@ -63,8 +66,9 @@ pub type Survey {
   claim @ride.is_on(@road)
   // Each stage has the work of those before it.
   claim if @stage != :morning { @morning.size >= fewest_calibration_rides }
-  claim if @stage == :afternoon {
-    @course_ride is some(kept) and kept.is_finished and kept.is_on(Street(@course.plan()))
+  claim every ride in @rides.all { ride.is_on(Street(@course.plan())) }
+  claim if @stage is :afternoon | :marking | :debrief or (@stage == :riding and @ride.is_finished) {
+    not @rides.all.is_empty()
   }
   claim if @stage is :marking | :debrief {
     @ride.is_finished and @afternoon.size >= fewest_calibration_rides
@@ -72,11 +76,11 @@ pub type Survey {
     @nails.is_empty()
   }
   claim if @stage == :debrief { @nails.last()?.meters == @course.meters }
-  // The nails are the course's markers in turn, and each is somewhere on the ride.
+  // The nails are the course's markers in turn, and each is somewhere on the kept sections.
   claim every i, nail in @nails {
     nail.meters == (i + 1) * @course.marker_meters
       and nail.meters <= @course.meters
-      and 0 < nail.counts <= @ride.counts()
+      and 0 < nail.counts <= @rides.kept_total()
   }
   // Every nail was driven with the constant and the safety factor that the debrief explains.
   claim @nailed_with.size == @nails.size
@@ -131,7 +135,13 @@ pub fn Survey.advance(edit self, steering: Steering, seconds: F64) -> Bool {
     identical(self, old self)
   }
 
-  claim identical(@course_ride, old @course_ride)
+  // A ride of the course counts from when it's finished.
+  claim if @stage == :riding and @ride.is_finished and not old @ride.is_finished {
+    identical(@rides.all, old @rides.all + [@ride])
+  } else {
+    identical(@rides, old @rides)
+  }
+
   claim if @stage == :riding {
     @ride.logbook.readings.starts_with(old @ride.logbook.readings)
   }
@@ -144,6 +154,8 @@ pub fn Survey.advance(edit self, steering: Steering, seconds: F64) -> Bool {
     edit rides = if @stage == :morning { @morning } else { @afternoon }
     rides.push(@ride.logbook)
     @line_up_on_straight(@stage, not @is_outward)
+  } else {
+    @rides.add(@ride)
   }
 
   false
@@ -167,8 +179,7 @@ pub fn Survey.strike_out(edit self, index: Size) {
 
 fn Survey.line_up_on_straight(edit self, stage: Stage, is_outward: Bool) {
   proved require stage is :morning | :afternoon
-  proved require stage == @stage
-    or (@stage == :riding and @ride.is_finished and identical(@course_ride, some(@ride)))
+  proved require stage == @stage or (@stage == :riding and not @rides.all.is_empty())
 
   @stage = stage
   celsius = if @stage == :morning { @course.morning_celsius } else { @course.afternoon_celsius }
@@ -182,6 +193,7 @@ fn Survey.line_up_on_course(edit self) {
   proved require @morning.size >= fewest_calibration_rides
 
   @stage = :riding
+  @rides = Rides([])
   @afternoon.clear()
   @nails.clear()
   @nailed_with = proof_only([])
@@ -228,27 +240,20 @@ pub fn Survey.go_on(edit self) {
   claim @course == old @course and @morning == old @morning and @nails == old @nails
   claim if @stage != :riding { @afternoon == old @afternoon }
 
-  // The ride that she marks, and that's judged, is the one that she rode.
-  claim if old @stage != :morning { identical(@measuring_ride(), old @measuring_ride()) }
+  // The rides that she marks, and that are judged, are those that she finished.
+  claim if old @stage != :morning { identical(@rides, old @rides) }
 
   if not @can_go_on() { return }
   match @stage {
     :morning => @line_up_on_course()
-    :riding => {
-      @course_ride = @ride
-      @line_up_on_straight(:afternoon, true)
-    }
+    :riding => @line_up_on_straight(:afternoon, true)
     :afternoon => {
       @stage = :marking
       @road = Street(@course.plan())
-      @ride = @course_ride.take() else panic("the course was never ridden")
+      @ride = @rides.all.last() else panic("the course was never ridden")
     }
     :marking | :debrief => @stage = :debrief
   }
-}
-
-spec fn Survey.measuring_ride(self) -> Ride? {
-  if @stage == :afternoon { @course_ride } else { some(@ride) }
 }
 
 pub fn constant_of(rides: [Logbook]) -> Int? {
@@ -302,13 +307,13 @@ pub fn Survey.counts_due(self) -> Int? {
 
 pub fn Survey.refusal(self, counts: Int) -> Refusal? {
   if counts <= (@nails.last()?.counts else 0) { return :not_past_previous }
-  if counts > @ride.counts() { :beyond_ride } else { none }
+  if counts > @rides.kept_total() { :beyond_ride } else { none }
 }
 
 pub fn Survey.place_marker(edit self, counts: Int) {
   spec meters_due = (old @nails.size + 1) * old @course.marker_meters
   spec is_allowed = old (@stage == :marking
-      and (@nails.last()?.counts else 0) < counts <= @ride.counts())
+      and (@nails.last()?.counts else 0) < counts <= @rides.kept_total())
     and meters_due <= old @course.meters
   claim identical(self, Survey { ..old self, nails: @nails, nailed_with: @nailed_with })
   claim if is_allowed {
@@ -342,12 +347,12 @@ pub fn Survey.report(self) -> Report? {
     (made.verdict == :short) == (made.line.millimeters() < @course.meters * 1000)
   }
 
-  // So all that `Report.new` claims of its ledger is about her own ride, nails and constants.
+  // So all that `Report.new` claims of its ledger is about her own rides, nails and constants.
   claim if result is some(made) {
-    @constants() is some(found) and identical(made, Report(@road, @ride, @nails, found))
+    @constants() is some(found) and identical(made, Report(@road, @rides, @nails, found))
   }
 
-  if @stage == :debrief { Report(@road, @ride, @nails, try @constants()) } else { none }
+  if @stage == :debrief { Report(@road, @rides, @nails, try @constants()) } else { none }
 }
 
 spec fn is_of_course(made: Report, course: Course) -> Bool {
@@ -357,7 +362,7 @@ spec fn is_of_course(made: Report, course: Course) -> Bool {
 spec fn Survey.ends_at_finish_nail(self, made: Report) -> Bool {
   @nails.last() is some(nail)
     and nail.meters == @course.meters
-    and identical(made.finish, @ride.at_count(@road, nail.counts))
+    and identical(made.finish, @rides.at_count(@road, nail.counts))
     and made.line.finish == @road.station_at(made.finish.place.progress)
 }
 

@@ -88,7 +88,7 @@ test "a constant that's chosen between two nails isn't used for the rest" {
 test "a nail where a straight meets a bend is measured where its pin is drawn" {
   (course, counts) = each((Course.harbor, 2062), (Course.old_town, 3136))
   survey = survey_at(:marking, course: course)
-  nail = survey.ride.at_count(survey.road, counts)
+  nail = survey.rides.at_count(survey.road, counts)
   expect (survey.road.point_at(nail.place) - nail.point).length() < 1e-6
 }
 

@@ -15,7 +15,7 @@ pub var typed_extra = "0"
 live extra: Extra? = read_extra(@typed_extra)
 pub live counts: Int? = chosen_counts()
 
-// This is none unless the counts are somewhere on the ride.
+// This is none unless the counts are somewhere on the kept sections.
 pub live point: Point? = chosen_point()
 
 fn read_extra(typed: Str) -> Extra? { Extra.of(try typed.trim().to_int()) }
@@ -27,8 +27,8 @@ fn chosen_counts() -> Int? {
 
 fn chosen_point() -> Point? {
   chosen = try @counts
-  if 0 <= chosen <= session.day.ride.counts() {
-    session.day.ride.at_count(session.day.road, chosen).point
+  if 0 <= chosen <= session.day.rides.kept_total() {
+    session.day.rides.at_count(session.day.road, chosen).point
   } else {
     none
   }
@@ -43,6 +43,6 @@ pub fn move_near(clicked: Point) {
   if session.day.stage != :marking { return }
   due = session.day.counts_due() else return
   nearest =
-    session.day.ride.count_near(clicked, reach_pixels * viewport.meters_per_pixel) else return
+    session.day.rides.count_near(clicked, reach_pixels * viewport.meters_per_pixel) else return
   @typed_extra = "{nearest - due}"
 }

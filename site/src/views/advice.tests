@@ -1,10 +1,14 @@
 import ../rules/fixtures { zigzag }
 import ../rules/report { Constants, Nail }
 import ../rules/ride { ride_through }
+import ../rules/rides { Rides }
 
 fn advice_for(targets: [(F64, F64)], nail: Nail, constant: Int) -> List<Text> {
   constants = Constants { plain: constant, working: constant }
-  advice(Report(zigzag(), ride_through(zigzag(), targets), [nail], constants), zigzag().bends)
+  advice(
+    Report(zigzag(), Rides([ride_through(zigzag(), targets)]), [nail], constants),
+    zigzag().bends,
+  )
 }
 
 test "a straight ride with a small constant is told about the constant" {

@@ -147,7 +147,7 @@ fn problem() -> Text? {
   counts = placing.counts else return "Enter a whole number of up to five digits, or 0."
   match try session.day.refusal(counts) {
     :not_past_previous => "A nail has to go past the start, and past the nail before it."
-    :beyond_ride => "Your ride ended at {session.day.ride.counts().with_commas()} counts."
+    :beyond_ride => "Your ride ended at {session.day.rides.kept_total().with_commas()} counts."
   }
 }
 
