@@ -29,6 +29,13 @@ pub fn Rides.add(edit self, ride: Ride) {
   @all.push(ride)
 }
 
+pub fn Rides.remove(edit self, index: Size) {
+  require index < @all.size
+  claim identical(@all, (old @all).without(index))
+
+  _ = @all.remove(index)
+}
+
 // This and all that follows need at least one ride.
 pub fn Rides.comparison(self) -> Comparison {
   claim result.logbooks.size == @all.size

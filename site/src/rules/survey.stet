@@ -14,6 +14,7 @@ import ./taut_line { TautLine }
 
 pub const fewest_calibration_rides = 2
 pub const most_calibration_rides = 4
+const most_course_rides = 3
 
 const first_reading = 104_000
 
@@ -67,6 +68,7 @@ pub type Survey {
   // Each stage has the work of those before it.
   claim if @stage != :morning { @morning.size >= fewest_calibration_rides }
   claim every ride in @rides.all { ride.is_on(Street(@course.plan())) }
+  claim @rides.all.size + (if @stage == :riding and not @ride.is_finished { 1 } else { 0 }) <= 3
   claim if @stage is :afternoon | :marking | :debrief or (@stage == :riding and @ride.is_finished) {
     not @rides.all.is_empty()
   }
@@ -161,6 +163,9 @@ pub fn Survey.advance(edit self, steering: Steering, seconds: F64) -> Bool {
   false
 }
 
+// One finished ride of the course has to be left.
+pub fn Survey.can_strike_course_ride(self) -> Bool { @stage == :riding and @rides.all.size > 1 }
+
 pub fn Survey.strike_out(edit self, index: Size) {
   claim if @stage == :morning and index < old @morning.size {
     identical(self, Survey { ..old self, morning: @morning })
@@ -168,10 +173,14 @@ pub fn Survey.strike_out(edit self, index: Size) {
   } else if @stage == :afternoon and index < old @afternoon.size {
     identical(self, Survey { ..old self, afternoon: @afternoon })
       and @afternoon == (old @afternoon).without(index)
+  } else if @stage == :riding and index < old @rides.all.size and old @rides.all.size >= 2 {
+    identical(self, Survey { ..old self, rides: @rides })
+      and identical(@rides.all, (old @rides.all).without(index))
   } else {
     identical(self, old self)
   }
 
+  if @can_strike_course_ride() and index < @rides.all.size { @rides.remove(index) }
   if not @is_calibrating() { return }
   edit rides = if @stage == :morning { @morning } else { @afternoon }
   if index < rides.size { _ = rides.remove(index) }
@@ -189,11 +198,12 @@ fn Survey.line_up_on_straight(edit self, stage: Stage, is_outward: Bool) {
 }
 
 // She starts where the line does, so that a perfect ride is possible.
-fn Survey.line_up_on_course(edit self) {
-  proved require @morning.size >= fewest_calibration_rides
+fn Survey.line_up_on_course(edit self, take earlier: Rides) {
+  proved require @morning.size >= fewest_calibration_rides and earlier.all.size < most_course_rides
+  proved require every ride in earlier.all { ride.is_on(Street(@course.plan())) }
 
   @stage = :riding
-  @rides = Rides([])
+  @rides = earlier
   @afternoon.clear()
   @nails.clear()
   @nailed_with = proof_only([])
@@ -209,22 +219,64 @@ fn Survey.line_up_on_course(edit self) {
   @ride = Ride(@road, start.offset, @ride.counter.reading(), conditions)
 }
 
+pub fn Survey.can_add_ride(self) -> Bool {
+  @stage == :riding and @ride.is_finished and @rides.all.size < most_course_rides
+}
+
+pub fn Survey.add_ride(edit self) {
+  claim identical(@rides, old @rides)
+  claim if old (@stage == :riding and @ride.is_finished and @rides.all.size < 3) {
+    @is_back_at_start(old self)
+  } else {
+    identical(self, old self)
+  }
+
+  if @can_add_ride() { @line_up_on_course(@rides) }
+}
+
+// Of her rides of the course, this is the one that's under way, or else the last that still counts.
+pub fn Survey.latest_ride_number(self) -> Int {
+  if @ride.is_finished { @rides.all.size } else { @rides.all.size + 1 }
+}
+
+// Drops her latest ride of the course, finished or not, and begins it again.
+pub fn Survey.start_over(edit self) {
+  claim if old @stage == :riding {
+    @is_back_at_start(old self)
+      and identical(@rides.all, old @rides.all[..@latest_ride_number() - 1])
+  } else {
+    identical(self, old self)
+  }
+
+  if @stage != :riding { return }
+  @line_up_on_course(Rides(@rides.all[..@latest_ride_number() - 1]))
+}
+
+// Whether a new ride has begun on the same day, with the counter where it stood.
+spec fn Survey.is_back_at_start(self, before: Survey) -> Bool {
+  @stage == :riding
+    and not @ride.is_finished
+    and @ride.logbook.readings == [before.ride.counter.reading()]
+    and (@course, @morning, @method) == (before.course, before.morning, before.method)
+}
+
 // Goes back to the start of the course, and keeps only the morning's calibration and the method.
 pub fn Survey.ride_again(edit self) {
   claim @course == old @course and @morning == old @morning and @method == old @method
   claim if old @stage == :morning {
     identical(self, old self)
   } else {
-    @stage == :riding and @ride.counts() == 0 and @afternoon.is_empty()
+    @stage == :riding and @ride.counts() == 0 and @afternoon.is_empty() and @rides.all.is_empty()
   }
 
-  if @stage != :morning { @line_up_on_course() }
+  if @stage != :morning { @line_up_on_course(Rides([])) }
 }
 
 pub fn Survey.can_go_on(self) -> Bool {
   match @stage {
     :morning | :afternoon => @calibration_rides().size >= fewest_calibration_rides
-    :riding => @ride.is_finished
+    // A ride that's under way is left behind.
+    :riding => not @rides.all.is_empty()
     :marking => @next_marker() is none
     :debrief => false
   }
@@ -245,7 +297,7 @@ pub fn Survey.go_on(edit self) {
 
   if not @can_go_on() { return }
   match @stage {
-    :morning => @line_up_on_course()
+    :morning => @line_up_on_course(Rides([]))
     :riding => @line_up_on_straight(:afternoon, true)
     :afternoon => {
       @stage = :marking

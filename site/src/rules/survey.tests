@@ -1,7 +1,8 @@
 import vectors { vec2 }
 import ./bike { Turn }
 import ./outcome { is_false_gain, outcome }
-import ./plan { turn_between }
+import ./plan { Point, turn_between }
+import ./routes { Route }
 
 // Rides down the middle of the road to its end.
 fn ride_out(edit survey: Survey) {
@@ -149,7 +150,16 @@ test "every course can be certified with the keys alone, without adding counts" 
   expect found.verdict == :spot_on and found.bends.all(bend => bend.off_limits == 0)
 }
 
-type Step = ride | wander(i8, i8) | go_on | strike(u8) | place(u16) | pull_up | ride_again
+type Step =
+  | ride
+  | wander(i8, i8)
+  | go_on
+  | strike(u8)
+  | place(u16)
+  | pull_up
+  | ride_again
+  | add_ride
+  | start_over
 
 test "no order of steps breaks the day" (stage: Stage, steps: List<Step>) {
   set_time_limit(120s)
@@ -163,8 +173,153 @@ test "no order of steps breaks the day" (stage: Stage, steps: List<Step>) {
       :place(counts) => survey.place_marker(counts)
       :pull_up => survey.pull_up_marker()
       :ride_again => survey.ride_again()
+      :add_ride => survey.add_ride()
+      :start_over => survey.start_over()
     }
   }
 
   expect (survey.report() is none) == (survey.stage != :debrief)
+}
+
+// Rides to each point in turn.
+fn follow(points: [Point], edit survey: Survey) {
+  for point in points {
+    while survey.advance(:toward(point), 0.1) {}
+  }
+}
+
+const a = Route.wide_at_rope_walk
+const b = Route.wide_at_chapel
+const c = Route.cutting_customs_house
+
+fn after_riding(routes: [Route]) -> Survey {
+  var survey = survey_at(:riding)
+  for route in routes {
+    survey.add_ride()
+    follow(route.points(), edit survey)
+  }
+
+  survey
+}
+
+fn debrief_of(take survey: Survey) -> Report {
+  work_until(:debrief, edit survey)
+  survey.report() else panic("there's no report")
+}
+
+fn first_readings(survey: Survey) -> List<Size> {
+  survey.rides.all.map(ride => ride.logbook.first())
+}
+
+fn figures_of(
+  found: Report,
+) -> (Int, Int, Int, Int, List<report.Lengths>, List<report.MarkerCheck>) {
+  (found.length, found.safety, found.placing, found.tire, found.bends, found.markers)
+}
+
+test "a ride that's wide at one bend fails alone" {
+  (route, meters) = each((a, 995), (b, 994))
+  found = debrief_of(after_riding([route]))
+  expect found.verdict == :short and (found.length - meters * 100).abs() < 50
+}
+
+test "two rides that each fail are spot on together" {
+  var survey = after_riding([a, b])
+  expect survey.rides.all.map(ride => (ride.logbook.first(), ride.logbook.latest()))
+    == [(110_764, 123_061), (123_061, 135_371)]
+  work_until(:debrief, edit survey)
+  expect survey.afternoon[0].first() == 135_371 and survey.rides.kept_total() == 12_227
+  expect survey.nails.map(nail => nail.counts) == [2820, 5639, 8459, 11_278]
+  found = debrief_of(survey)
+  expect found.verdict == :spot_on and (found.length - 100_120).abs() < 10
+  expect found.bends.all(bend => outcome(bend) == :neither)
+}
+
+test "a nail beyond the kept total is refused, though both rides were longer" {
+  var survey = after_riding([a, b])
+  work_until(:marking, edit survey)
+  expect survey.refusal(12_228) == :beyond_ride
+  for counts in [12_228, 12_227] { survey.place_marker(counts) }
+  expect survey.nails == [Nail { meters: 250, counts: 12_227 }]
+}
+
+test "a third ride is the last, and its cut corner is kept" {
+  var survey = after_riding([a, b, c])
+  survey.add_ride()
+  expect survey.ride.is_finished
+    and not survey.can_add_ride()
+    and survey.rides.kept_total() == 12_198
+  found = debrief_of(survey)
+  expect found.verdict == :safe and (found.length - 100_380).abs() < 10
+  expect outcome(found.bends[0]) == :gained and (report.gain(found.bends[0]) - 250).abs() < 10
+}
+
+test "a ride that's struck out counts for nothing, and the others keep their readings" {
+  (routes, index) = each(([c, a, b], 0), ([a, c, b], 1), ([a, b, c], 2))
+  var survey = after_riding(routes)
+  (starts, reading) = (first_readings(survey), survey.ride.counter.reading())
+  survey.strike_out(index)
+  expect first_readings(survey) == starts[..index] + starts[index + 1..] and survey.can_add_ride()
+  work_until(:debrief, edit survey)
+  expect survey.afternoon[0].first() == reading
+  expect figures_of(debrief_of(survey)) == figures_of(debrief_of(after_riding([a, b])))
+}
+
+test "the last finished ride can't be struck out, nor can any once she recalibrates" {
+  var survey = after_riding([a])
+  survey.strike_out(0)
+  survey.add_ride()
+  survey.strike_out(0)
+  follow(b.points(), edit survey)
+  survey.go_on()
+  survey.strike_out(0)
+  expect first_readings(survey) == [110_764, 123_061]
+}
+
+test "a ride that's dropped halfway counts for nothing, and the counter runs on" {
+  var survey = after_riding([a])
+  survey.add_ride()
+  follow(b.points()[..130], edit survey)
+  reading = survey.ride.counter.reading()
+  expect survey.ride.logbook.sections()[..3] == [1543, 934, 1063]
+  survey.start_over()
+  expect first_readings(survey) == [110_764] and survey.ride.logbook.readings == [reading]
+
+  follow(b.points()[..130], edit survey)
+  reading_after = survey.ride.counter.reading()
+  survey.go_on()
+  expect survey.ride.logbook.readings == [reading_after]
+  work_until(:debrief, edit survey)
+  expect figures_of(debrief_of(survey)) == figures_of(debrief_of(after_riding([a])))
+
+  survey.ride_again()
+  expect survey.rides.all.is_empty() and survey.latest_ride_number() == 1
+}
+
+test "starting over drops the latest ride that still counts" {
+  var survey = after_riding([a, b, c])
+  survey.strike_out(2)
+  reading = survey.ride.counter.reading()
+  survey.start_over()
+  expect first_readings(survey) == [110_764] and survey.ride.logbook.readings == [reading]
+}
+
+test "every ride meets the same weather" {
+  found = after_riding([a, a, a]).rides.all.map(ride => ride.logbook.sections())
+  expect found == [found[0], found[0], found[0]]
+}
+
+test "a first ride that's longer everywhere leaves no trace, though it went over a curb" {
+  var survey = survey_at(:riding)
+  (road, net_loft) = (survey.road, survey.road.bends[6].apex())
+  middle = road.slices.map(slice => slice.center)
+  follow(middle[..net_loft] + [road.slices[net_loft].point(-7.5)] + middle[net_loft..], edit survey)
+  expect survey.ride.is_finished and survey.ride.now.off_limits_meters > 1.0
+  survey.add_ride()
+  follow(Route.shortest.points(), edit survey)
+
+  expect survey.rides.stretches().map(stretch => stretch.ride) == [1]
+  found = debrief_of(survey)
+  expect figures_of(found) == figures_of(debrief_of(after_riding([:shortest])))
+  expect (found.length - 100_100).abs() < 10 and found.bends.all(bend => bend.off_limits == 0)
 }
