@@ -1,6 +1,7 @@
 // Steps and questions that the page tests share.
 import test_tabs { BrowserTab, css, open_tab, wait }
 import ./rules/courses { Course }
+import ./rules/plan { Point }
 import ./rules/street { Street }
 import ./rules/taut_line { TautLine }
 
@@ -120,6 +121,24 @@ pub fn ride_tightly(tab: BrowserTab, course: Course) {
   }
 }
 
+// Follows some points in few clicks, each of which stays in view and within 50 cm of them.
+pub fn ride_along(tab: BrowserTab, points: [Point]) {
+  var from = 0
+  while from < points.size - 1 {
+    var to = from + 1
+    while to < points.size - 1 and is_one_hop(points[from..to + 2]) { to += 1 }
+    click_map(tab, points[to].x, points[to].y)
+    wait(if (points[to] - points[from]).length() < 10.0 { 1500ms } else { 4s })
+    from = to
+  }
+}
+
+fn is_one_hop(points: [Point]) -> Bool {
+  chord = points[points.size - 1] - points[0]
+  chord.length() < 60.0
+    and points.all(point => (point - points[0]).cross(chord).abs() < 0.5 * chord.length())
+}
+
 // Rides near the middle of any course, and stops about 20 m before the end of its street. She
 // begins near the slice `first`.
 pub fn ride_almost_all_of(tab: BrowserTab, course: Course, first: Size = 0) {
@@ -150,6 +169,10 @@ pub fn finish_the_day(tab: BrowserTab, course: Course = :harbor, extra: Int = 0)
   tab.click("Go and recalibrate")
   calibrate(tab, "Mark the course")
   tab.type("Extra counts", "{extra}")
+  nail_and_pull(tab, course: course)
+}
+
+pub fn nail_and_pull(tab: BrowserTab, course: Course = :harbor) {
   for distance in course.markers().filter(meters => meters < course.meters) {
     tab.click("Nail the {distance.with_commas()} m marker")
   }

@@ -18,7 +18,7 @@ import ./pulled_line { Legend, PulledLine }
 import ./rider { Rider }
 import ./scenery { Scenery }
 import ./signs { Checkpoints, CrossLine, Signs }
-import ./trail { Trail }
+import ./trail { FinishedTrails, Trail }
 
 var pointers = gestures.Pointers()
 
@@ -68,7 +68,11 @@ pub view FieldMap() {
       if not session.day.is_calibrating() { <Checkpoints road={@road}/> }
       <CrossLine road={@road} progress={0.0}/>
       if @stage is not (:marking | :debrief) { <CrossLine road={@road} progress={@road.end()}/> }
-      if not viewport.is_following() { <Trail samples={session.day.ride.trail}/> }
+      if @stage == :riding {
+        <FinishedTrails rides={session.day.rides} latest_number={session.day.latest_ride_number()}/>
+      } else if not viewport.is_following() {
+        <Trail samples={session.day.ride.trail}/>
+      }
       <Nails/>
       if session.report is some(report) {
         <PulledLine report={report} road={@road} ride={session.day.ride} others={@shown}/>

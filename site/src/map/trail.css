@@ -7,3 +7,4 @@ path {
 }
 .trail { stroke: var(--ride) }
 .trail-off-limits { stroke: var(--off-limits); stroke-width: 3.5 }
+.faint { stroke-opacity: 0.4 }

@@ -1,10 +1,18 @@
 // The track of the front wheel, which is red wherever a runner may not go.
 import ../rules/ride { Sample }
+import ../rules/rides { Rides }
 import ./paths
 
-pub view Trail(samples: [Sample]) {
-  <path class="trail" d={paths.line(samples.map(sample => sample.point))}/>
-  <path class="trail-off-limits" d={off_limits(samples)}/>
+pub view Trail(samples: [Sample], is_faint: Bool = false) {
+  <path class="trail" class.faint={is_faint} d={paths.line(samples.map(sample => sample.point))}/>
+  <path class="trail-off-limits" class.faint={is_faint} d={off_limits(samples)}/>
+}
+
+// All but her latest ride are faint.
+pub view FinishedTrails(rides: Rides, latest_number: Int) {
+  for i, ride in rides.all key ride.logbook.first() {
+    <Trail samples={ride.trail} is_faint={i + 1 < latest_number}/>
+  }
 }
 
 fn off_limits(samples: [Sample]) -> Text {

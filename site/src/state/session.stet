@@ -65,6 +65,16 @@ pub fn go_on() {
   arrive()
 }
 
+pub fn add_ride() {
+  @day.add_ride()
+  arrive()
+}
+
+pub fn start_over() {
+  @day.start_over()
+  arrive()
+}
+
 pub fn ride_again() {
   @day.ride_again()
   arrive()

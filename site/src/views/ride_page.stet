@@ -1,45 +1,43 @@
 // The notebook's page for the ride along the course.
-import ../rules/counter { Logbook }
-import ../rules/plan { Bend }
 import ../state/session
 import ./prose { Prose }
-import ./readings { Entry, Readings }
+import ./sections { Sections }
 
 pub view RidePage() {
-  live logbook = session.day.ride.logbook
+  live logbooks = session.day.rides.all.map(ride => ride.logbook)
   live bends = session.day.road.bends
   live is_finished = session.day.ride.is_finished
 
-  if @is_finished {
+  if not @is_finished {
+    <Brief/>
+    <Sections logbook={session.day.ride.logbook} bends={@bends}/>
+  } else {
     <h2>"That’s the ride done"</h2>
     <p>"The finish is somewhere behind you. Before you work out where, check the counter again."</p>
-  } else {
-    <Brief/>
-  }
-  <Readings
-    label="Sections of the ride"
-    heading="Section"
-    entries={entries(@logbook, @bends)}
-    empty="The counter is read at each chalk line."
-  />
-  if @logbook.readings.size > 1 {
-    <p class="sum">
-      <span>
-        if @is_finished { "The whole ride" } else { "So far" }
-        ", {@logbook.latest().with_commas()} − {@logbook.first().with_commas()}:"
-      </span>
-      <strong><Prose text="{@logbook.whole_ride().with_commas()} counts"/></strong>
+    <p class="muted">
+      "Or add a ride first, to find your mistakes. You keep the shortest of each section."
     </p>
+    <Sections logbook={@logbooks[@logbooks.size - 1]} bends={@bends}/>
   }
   <footer>
     <button on.click={await start_over()}>"Start over"</button>
-    <button class.primary={@is_finished} disabled={not @is_finished} on.click={session.go_on()}>
+    <button disabled={not session.day.can_add_ride()} on.click={session.add_ride()}>
+      "Add a ride"
+    </button>
+    <button
+      class.primary={@is_finished}
+      disabled={not session.day.can_go_on()}
+      on.click={await recalibrate()}
+    >
       "Go and recalibrate"
     </button>
   </footer>
 }
 
 view Brief() {
+  number = session.day.latest_ride_number()
+
+  if number > 1 { <p class="eyebrow">"Ride {number}"</p> }
   <h2>"Ride the runner’s line"</h2>
   <p>
     "Hug the inside of each bend, then sight the next one and ride "
@@ -69,22 +67,32 @@ view Brief() {
 }
 
 fn start_over() {
-  if await session.confirm(
-    "Start this ride over?",
-    "You’ll keep the morning’s calibration.",
-    "Back to the start",
-  ) {
-    session.ride_again()
+  number = session.day.latest_ride_number()
+  (question, detail) = if number == 1 {
+    ("Start this ride over?", "You’ll keep the morning’s calibration.")
+  } else {
+    (
+      "Start ride {number} over?",
+      "You’ll keep the morning’s calibration, and what you rode before.",
+    )
   }
+
+  if await session.confirm(question, detail, "Back to the start") { session.start_over() }
 }
 
-fn entries(logbook: Logbook, bends: [Bend]) -> List<Entry> {
-  sections = logbook.sections()
-  List.filled_by(sections.size, index => Entry {
-    index,
-    name: "{index + 1} {bends[index].name}",
-    from: logbook.readings[index],
-    to: logbook.readings[index + 1],
-    counts: sections[index],
-  })
+fn recalibrate() {
+  if not session.day.ride.is_finished {
+    if not await session.confirm(
+      "Drop ride {session.day.latest_ride_number()}?",
+      "It isn’t finished, so none of its sections will count.",
+      "Drop it and recalibrate",
+    ) {
+      return
+    }
+
+    // The bicycle may have coasted to the end while she was asked.
+    session.start_over()
+  }
+
+  session.go_on()
 }

@@ -1,7 +1,8 @@
-import test_tabs { css, wait }
+import test_tabs { BrowserTab, css, wait }
+import ../rules/routes { Route }
 import ../steps {
   calibrate, click_map, figures_keep_their_units, number, open_course, reading, ride_almost_all_of,
-  ride_harbor, rows,
+  ride_harbor, rows, ride_along, nail_and_pull, it_fits_a_phone,
 }
 
 with test_tabs
@@ -96,4 +97,51 @@ test "each arrow steers to its own side" {
 
   // She starts beside the left curb.
   expect tab.is_visible("Off the course!") == (side == "left")
+}
+
+fn faint_trails(tab: BrowserTab) -> Int { tab.count(css(".trail.faint")) }
+
+fn first_reading(tab: BrowserTab) -> Int {
+  number(tab.texts(css(".readings td:nth-child(2)"))[0]).to_int() else panic("that's no reading")
+}
+
+test "a second ride can be started over or dropped, and the first is left as it was" {
+  set_time_limit(10m)
+  tab = open_course()
+  calibrate(tab, "Go to the start")
+  expect tab.is_disabled("Add a ride") and tab.is_disabled("Go and recalibrate")
+  start = tab.attribute(css(".mini-map circle"), "cx")
+  ride_along(tab, Route.wide_at_rope_walk.points())
+  expect faint_trails(tab) == 0 and tab.count(css(".trail")) == 1
+  ended = reading(tab)
+
+  tab.double_click("Add a ride")
+  expect tab.attribute(css(".mini-map circle"), "cx") == start and reading(tab) == ended
+  expect tab.texts(css(".eyebrow, .celsius")) == ["11 °C", "Ride 2"] and faint_trails(tab) == 1
+  past_chandlery = Route.wide_at_chapel.points()[..130]
+  ride_along(tab, past_chandlery)
+  expect first_reading(tab) == ended and tab.is_disabled("Add a ride")
+  it_fits_a_phone(tab)
+
+  stopped = reading(tab)
+  tab.click("Start over")
+  expect tab.is_visible("Start ride 2 over?")
+  tab.click("Back to the start")
+  ride_along(tab, past_chandlery)
+  expect first_reading(tab) == stopped and faint_trails(tab) == 1
+
+  tab.click("Go and recalibrate")
+  tab.click("Cancel")
+  expect first_reading(tab) == stopped
+  dropped = reading(tab)
+  tab.click("Go and recalibrate")
+  tab.click("Drop it and recalibrate")
+  expect reading(tab) == dropped and faint_trails(tab) == 0
+
+  calibrate(tab, "Mark the course")
+  nail_and_pull(tab)
+  expect number(tab.texts(css(".length"))[0]).is_near(995.0, 0.6)
+  tab.click("Ride it again")
+  expect faint_trails(tab) == 0 and tab.count(css(".eyebrow")) == 0
+  expect tab.is_disabled("Go and recalibrate")
 }
