@@ -5,6 +5,7 @@
 :root {
   --font-heading: "Iowan Old Style", "Palatino Linotype", Palatino, Georgia, "Liberation Serif", serif;
   --paper: light-dark(#faf6ec, #1d1b18);
+  --tint: light-dark(#f1e9d4, #2e2a23);
   --lost: light-dark(#b92c22, #ff8d80);
   --gained: light-dark(#1c7143, #6fd39b);
 
@@ -85,13 +86,16 @@ h1, h2, h3, p { margin: 0 }
 }
 .notebook footer > :last-child { flex: 1 }
 
+.compared td:has(.kept) { background: var(--tint) }
+.compared tbody tr:last-child td { border-top: 2px solid var(--input) }
+
 /* In a narrow table the names give way, so that every figure stays in sight. */
 .notebook td:first-child { white-space: normal; overflow-wrap: anywhere }
 @media (max-width: 380px) {
   .notebook :is(th, td) { padding-inline: 0.2rem }
 }
 
-.sum { display: grid; padding: 0.6rem 0.85rem; border-radius: 0.6rem; background: light-dark(#f1e9d4, #2e2a23) }
+.sum { display: grid; padding: 0.6rem 0.85rem; border-radius: 0.6rem; background: var(--tint) }
 .sum strong { font-size: 1.3rem }
 .blank {
   padding: 1rem;

@@ -52,6 +52,8 @@ pub fn figures_keep_their_units(tab: BrowserTab) {
   words = tab.texts(css(".notebook")).join("").split(' ').list()
   var pairs = List<Text>()
   for i in 1..words.size {
+    // The numbers in "Rides 1 and 3 agree" are names, and not figures.
+    if words.get(i - 2) == "Rides" or words.get(i - 4) == "Rides" { continue }
     if words[i - 1].bytes.last() is some('0'..='9') and words[i].bytes.first() is some('a'..='z') {
       pairs.push(words[i - 1..i + 1].join(" "))
     }
@@ -69,7 +71,7 @@ pub fn it_fits_a_phone(tab: BrowserTab) {
   for (width, height) in [(390, 800), (360, 640), (320, 640), (305, 640)] {
     tab.resize(width, height)
     wait(1s)
-    expect not tab.overflows_horizontally(css(".notebook, .bends, .readings, fieldset label"))
+    expect not tab.overflows_horizontally(css(".notebook, .bends, .readings, .compared, fieldset label"))
     expect width < 320 or not tab.overflows_horizontally(css("html"))
     expect tabbed_to_unseen(tab) == []
     figures_keep_their_units(tab)

@@ -1,6 +1,6 @@
 // The notebook's text, in which a line never breaks between a figure and its unit.
 
-const unit_words: List<Text> = ["m", "cm", "km", "per", "counts", "degrees"]
+const unit_words: List<Text> = ["m", "cm", "km", "per", "count", "counts", "degrees"]
 
 data Piece { text: Text, is_figure: Bool }
 

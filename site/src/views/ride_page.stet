@@ -1,7 +1,9 @@
 // The notebook's page for the ride along the course.
+import ../rules/comparison { Comparison }
 import ../state/session
+import ./compared_rides { ComparedRides }
 import ./prose { Prose }
-import ./sections { Sections }
+import ./sections { FinishedRides, Sections }
 
 pub view RidePage() {
   live logbooks = session.day.rides.all.map(ride => ride.logbook)
@@ -14,10 +16,25 @@ pub view RidePage() {
   } else {
     <h2>"That’s the ride done"</h2>
     <p>"The finish is somewhere behind you. Before you work out where, check the counter again."</p>
-    <p class="muted">
-      "Or add a ride first, to find your mistakes. You keep the shortest of each section."
-    </p>
-    <Sections logbook={@logbooks[@logbooks.size - 1]} bends={@bends}/>
+    if session.day.can_add_ride() {
+      <p class="muted">
+        "Or add a ride first, to find your mistakes. You keep the shortest of each section."
+      </p>
+    }
+  }
+  if @logbooks.size > 1 {
+    <ComparedRides compared={Comparison(@logbooks)} bends={@bends}/>
+    <p class="muted">"A section is kept even if you cut its corner, unless you strike out that ride."</p>
+  }
+  if @is_finished and @logbooks.size == 1 {
+    <Sections logbook={@logbooks[0]} bends={@bends}/>
+  } else if not @logbooks.is_empty() {
+    <FinishedRides
+      logbooks={@logbooks}
+      bends={@bends}
+      can_strike={session.day.can_strike_course_ride()}
+      on.strike={session.strike_out(value)}
+    />
   }
   <footer>
     <button on.click={await start_over()}>"Start over"</button>

@@ -1,4 +1,4 @@
-// One ride's own readings, section by section.
+// A ride's own readings, section by section.
 import ../rules/counter { Logbook }
 import ../rules/plan { Bend }
 import ./prose { Prose }
@@ -20,6 +20,26 @@ pub view Sections(logbook: Logbook, bends: [Bend], label: Str = "Sections of the
       <strong><Prose text="{logbook.whole_ride().with_commas()} counts"/></strong>
     </p>
   }
+}
+
+// Each finished ride's readings, folded away.
+pub view FinishedRides(logbooks: [Logbook], bends: [Bend], can_strike: Bool = false, on.strike: Size) {
+  <ul class="rides" aria-label="Finished rides">
+    // A number passes to the next ride when one is struck out, so a ride is known by its reading.
+    for i, logbook in logbooks key logbook.first() {
+      <li>
+        <details>
+          <summary>"Ride {i + 1}’s readings"</summary>
+          <Sections logbook={logbook} bends={bends} label="Sections of ride {i + 1}"/>
+        </details>
+        if can_strike {
+          <button class="small" aria-label="Strike out Ride {i + 1}" on.click={on.strike(i)}>
+            "Strike out"
+          </button>
+        }
+      </li>
+    }
+  </ul>
 }
 
 fn entries(logbook: Logbook, bends: [Bend]) -> List<Entry> {

@@ -1,0 +1,2 @@
+.kept { white-space: nowrap }
+.kept span { font-size: 0.85em }
