@@ -1,5 +1,6 @@
 // Steps and questions that the page tests share.
 import test_tabs { BrowserTab, css, open_tab, wait }
+import vectors { vec2 }
 import ./rules/courses { Course }
 import ./rules/plan { Point }
 import ./rules/street { Street }
@@ -28,6 +29,14 @@ pub fn rows(tab: BrowserTab, table: Str) -> List<Text> { tab.texts(css("{table} 
 // Reads a figure such as "−1,204.50 m".
 pub fn number(shown: Str) -> F64 {
   shown.cut(' ').0.replace(",", "").replace("−", "-").to_float() else panic("that's no number")
+}
+
+pub fn whole_number(shown: Str) -> Int { number(shown).to_int() else panic("that's no number") }
+
+pub fn drawn_points(tab: BrowserTab, selector: Str) -> List<Point> {
+  path = (tab.attribute(css(selector), "d") else "").replace("M", "").replace(",", " ")
+  xy = path.split(' ').list().map(number)
+  List.filled_by(xy.size / 2, i => vec2(xy[i * 2], xy[i * 2 + 1]))
 }
 
 // Tabs down the notebook's page, and names each control that's behind its footer when it's reached.

@@ -18,7 +18,7 @@ import ./pulled_line { Legend, PulledLine }
 import ./rider { Rider }
 import ./scenery { Scenery }
 import ./signs { Checkpoints, CrossLine, Signs }
-import ./trail { FinishedTrails, Trail }
+import ./trail { FinishedTrails, KeptTrail }
 
 var pointers = gestures.Pointers()
 
@@ -70,12 +70,12 @@ pub view FieldMap() {
       if @stage is not (:marking | :debrief) { <CrossLine road={@road} progress={@road.end()}/> }
       if @stage == :riding {
         <FinishedTrails rides={session.day.rides} latest_number={session.day.latest_ride_number()}/>
-      } else if not viewport.is_following() {
-        <Trail samples={session.day.ride.trail}/>
+      } else if @stage is :marking | :debrief {
+        <KeptTrail rides={session.day.rides}/>
       }
       <Nails/>
       if session.report is some(report) {
-        <PulledLine report={report} road={@road} ride={session.day.ride} others={@shown}/>
+        <PulledLine report={report} road={@road} rides={session.day.rides} others={@shown}/>
       } else {
         <Signs road={@road} shown={@shown}/>
       }

@@ -1,8 +1,10 @@
-// The debrief's drawing. A string is laid along the ride, and pulled tight from start to finish.
+// The debrief's drawing. A string is laid along the kept sections, and pulled tight from start to
+// finish.
 import ../rules/outcome { Outcome, outcome }
 import ../rules/plan { Point, Slice }
 import ../rules/report { Report, gain }
-import ../rules/ride { Ride, Sample }
+import ../rules/ride { Sample }
+import ../rules/rides { Rides }
 import ../rules/street { Street }
 import ../rules/taut_line
 import ../state/frames { each_frame, prefers_stillness }
@@ -17,12 +19,16 @@ const pulling_seconds = 2.8
 // The part of the string that's on the move at any moment.
 const wave = 0.25
 
+// The slack string has a piece for each stretch, so that it doesn't bridge the gap between two
+// rides. Its points are for those of the line, from `first` on.
+data Piece { first: Size, points: List<Point> }
+
 // Its labels appear as the string is pulled, and give way to the `others` on the map.
-pub view PulledLine(report: Report, road: Street, ride: Ride, others: List<Label>) {
+pub view PulledLine(report: Report, road: Street, rides: Rides, others: List<Label>) {
   var pulled = if prefers_stillness() { 1.0 } else { 0.0 }
 
   live taut = report.line.points()
-  live slack = slack_points(ride.trail, report.finish, @taut.size)
+  live slack = slack_pieces(rides, road, report.finish, @taut.size)
   live figures = bend_labels(report, road)
   live figures_shown = (@pulled * F64(@figures.size)).to_int_clamped(0, @figures.size)
 
@@ -40,10 +46,11 @@ pub view PulledLine(report: Report, road: Street, ride: Ride, others: List<Label
     await each_frame(seconds => { @pulled = min(@pulled + seconds / pulling_seconds, 1.0) })
   }
 
-  string = tighten(@slack, @taut, @pulled)
-
-  <path class="between" d={paths.polygon(@slack + string.reversed())}/>
-  <path class="string" d={paths.line(string)}/>
+  for piece in @slack key piece.first {
+    string = tighten(piece, @taut, @pulled)
+    <path class="between" d={paths.polygon(piece.points + string.reversed())}/>
+    <path class="string" d={paths.line(string)}/>
+  }
   if @pulled == 1.0 {
     ends = [@true_finish.point(-road.half_width), @true_finish.point(road.half_width)]
     <path class="true-finish" d={paths.line(ends)}/>
@@ -81,24 +88,32 @@ fn true_label(slice: Slice, road: Street, report: Report) -> Label {
   }
 }
 
-// A point of the ride for each point of the line: where she first passed each slice, and the
-// finish.
-fn slack_points(trail: [Sample], finish: Sample, count: Size) -> List<Point> {
-  var points = List<Point>()
-  for sample in trail {
-    while points.size < count - 1 and sample.place.progress >= F64(points.size) {
-      points.push(sample.point)
+// A point of the ride for each of the line's `count`: where she first passed each slice, and the
+// finish. A chalk line between two stretches has a point in both.
+fn slack_pieces(rides: Rides, road: Street, finish: Sample, count: Size) -> List<Piece> {
+  var pieces = List<Piece>()
+  for stretch in rides.stretches() {
+    first = if stretch.first == 0 { 0 } else { road.checkpoints()[stretch.first - 1] }
+    if first >= count - 1 { break }
+    var points = List<Point>()
+    for sample in stretch.trail {
+      while first + points.size < count - 1 and sample.place.progress >= F64(first + points.size) {
+        points.push(sample.point)
+      }
     }
+
+    pieces.push(Piece { first, points })
   }
 
-  points.push(finish.point)
-  points
+  pieces[pieces.size - 1].points.push(finish.point)
+  pieces
 }
 
-fn tighten(slack: [Point], taut: [Point], pulled: F64) -> List<Point> {
-  List.filled_by(taut.size, i => {
+fn tighten(slack: Piece, taut: [Point], pulled: F64) -> List<Point> {
+  List.filled_by(slack.points.size, along => {
+    i = slack.first + along
     looseness = 1.0 - (pulled * (1.0 + wave) - F64(i) / F64(taut.size)) / wave
-    taut[i].mix(slack[i], looseness.clamp(0.0, 1.0))
+    taut[i].mix(slack.points[along], looseness.clamp(0.0, 1.0))
   })
 }
 

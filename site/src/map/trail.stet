@@ -8,6 +8,10 @@ pub view Trail(samples: [Sample], is_faint: Bool = false) {
   <path class="trail-off-limits" class.faint={is_faint} d={off_limits(samples)}/>
 }
 
+pub view KeptTrail(rides: Rides) {
+  for stretch in rides.stretches() key stretch.first { <Trail samples={stretch.trail}/> }
+}
+
 // All but her latest ride are faint.
 pub view FinishedTrails(rides: Rides, latest_number: Int) {
   for i, ride in rides.all key ride.logbook.first() {

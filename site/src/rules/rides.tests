@@ -6,7 +6,7 @@ import ./tracks { Style, Tracked }
 
 // The zigzag's one chalk line runs across y = 50. One ride crosses it at x = 96 and then goes wide,
 // and the other goes wide and then crosses it at x = 104.
-fn either_side() -> Rides {
+pub fn either_side() -> Rides {
   Rides([
     ride_through(zigzag(), [(96.0, 4.0), (96.0, 104.0), (200.0, 104.0)]),
     ride_through(zigzag(), [(104.0, 0.0), (104.0, 96.0), (200.0, 96.0)]),

@@ -1,10 +1,8 @@
 import test_tabs { BrowserTab, css, wait }
-import vectors { vec2 }
 import ../rules/courses { Course }
-import ../rules/plan { Point }
 import ../rules/street { Street }
 import ../steps {
-  calibrate, click_map, figures_keep_their_units, finish_the_day, it_fits_a_phone, number,
+  calibrate, click_map, drawn_points, figures_keep_their_units, finish_the_day, it_fits_a_phone, number,
   open_course, ride_down_the_middle, ride_harbor, ride_tightly, tabbed_to_unseen,
 }
 
@@ -199,12 +197,6 @@ fn the_labels_are_clear(tab: BrowserTab) {
 
   // A line that was drawn after a label could run through it.
   expect tab.count(css("#map :is(.sign, :has(.sign)) ~ :is(path, :has(path))")) == 0
-}
-
-fn drawn_points(tab: BrowserTab, selector: Str) -> List<Point> {
-  path = (tab.attribute(css(selector), "d") else "").replace("M", "").replace(",", " ")
-  xy = path.split(' ').list().map(number)
-  List.filled_by(xy.size / 2, i => vec2(xy[i * 2], xy[i * 2 + 1]))
 }
 
 fn drawn_length(tab: BrowserTab, selector: Str) -> F64 {

@@ -13,6 +13,9 @@ pub view MarkingPage() {
   constants = session.day.constants() else return
 
   <h2>"Nail down the course"</h2>
+  if session.day.rides.all.size > 1 {
+    <p class="muted">"Counts from the start run along the sections that you kept."</p>
+  }
   <MethodChoice/>
   if session.day.next_marker() is some(distance) {
     <NextMarker distance={distance} constants={constants}/>
@@ -147,7 +150,10 @@ fn problem() -> Text? {
   counts = placing.counts else return "Enter a whole number of up to five digits, or 0."
   match try session.day.refusal(counts) {
     :not_past_previous => "A nail has to go past the start, and past the nail before it."
-    :beyond_ride => "Your ride ended at {session.day.rides.kept_total().with_commas()} counts."
+    :beyond_ride => {
+      ended = if session.day.rides.all.size == 1 { "ride ended" } else { "kept sections end" }
+      "Your {ended} at {session.day.rides.kept_total().with_commas()} counts."
+    }
   }
 }
 

@@ -1,7 +1,11 @@
 import test_tabs { BrowserTab, css, wait }
+import ../rules/courses { Course }
+import ../rules/plan { Point }
+import ../rules/routes { Route }
+import ../rules/street { Street }
 import ../steps {
-  calibrate, click_map, figures_keep_their_units, it_fits_a_phone, number, open_course, reading,
-  ride_harbor,
+  calibrate, click_map, drawn_points, whole_number, figures_keep_their_units, it_fits_a_phone,
+  number, open_course, reading, ride_harbor, ride_along,
 }
 
 with test_tabs
@@ -206,4 +210,61 @@ fn nails_go_in_and_come_out(tab: BrowserTab) {
   tab.click("Undo a nail")
   expect tab.is_visible("Nail the finish") and tab.is_disabled("Pull the line taut")
   expect_choices(tab, are_held: true)
+}
+
+// The meters from a point to the nearest part of a trail.
+fn meters_off_trail(tab: BrowserTab, point: Point) -> F64 {
+  var least = F64.infinity()
+  for i in 1..=tab.count(css(".trail")) {
+    for drawn in drawn_points(tab, "#map :nth-child({i} of .trail)") {
+      least = min(least, (drawn - point).length())
+    }
+  }
+
+  least
+}
+
+fn counter_at(tab: BrowserTab, counts: Int) -> Int {
+  tab.type("Extra counts", "{counts - 2820}")
+  reading(tab)
+}
+
+test "after two rides, the nails go along the kept sections alone" {
+  set_time_limit(10m)
+  tab = open_course()
+  calibrate(tab, "Go to the start")
+  ride_along(tab, Route.wide_at_rope_walk.points())
+  tab.click("Add a ride")
+  ride_along(tab, Route.wide_at_chapel.points())
+  for ride in 1..=2 { tab.click("Ride {ride}’s readings") }
+  starts = tab.texts(css(".readings td:nth-child(2)")).map(whole_number)
+  (first, second) = (starts[..9], starts[9..])
+  kept = tab.texts(css(".kept")).map(whole_number)
+
+  road = Street(Course.harbor.plan())
+  rope_walk = road.slices[road.bends[1].apex()].center
+  chapel = road.slices[road.bends[4].apex()].center
+  expect meters_off_trail(tab, rope_walk) < 1.0 and meters_off_trail(tab, chapel) < 1.0
+  tab.click("Go and recalibrate")
+  calibrate(tab, "Mark the course")
+  expect meters_off_trail(tab, rope_walk) > 4.0 and meters_off_trail(tab, chapel) > 4.0
+  expect tab.count(css(".faint")) == 0
+
+  // Rope Walk is kept from the second ride, and Chandlery from the first.
+  chalk = kept[0] + kept[1]
+  expect counter_at(tab, chalk) == second[2] and counter_at(tab, chalk + 1) == first[2] + 1
+  expect counter_at(tab, 2820) == first[2] + 2820 - chalk
+
+  // A click on the first ride's wide line finds the second's.
+  click_map(tab, rope_walk.x, rope_walk.y)
+  expect second[1] < reading(tab) < second[2]
+
+  tab.type("Extra counts", "{kept.sum() - 2820}")
+  expect tab.is_enabled("Nail the 250 m marker") and tab.count(css(".pin")) == 1
+  tab.click("+1")
+  expect tab.is_disabled("Nail the 250 m marker") and tab.count(css(".pin")) == 0
+  expect status(tab) == "Your kept sections end at {kept.sum().with_commas()} counts."
+  figures_keep_their_units(tab)
+  tab.click("−1")
+  it_fits_a_phone(tab)
 }

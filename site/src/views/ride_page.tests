@@ -2,7 +2,7 @@ import test_tabs { BrowserTab, css, wait }
 import ../rules/routes { Route }
 import ../steps {
   calibrate, click_map, figures_keep_their_units, number, open_course, reading, ride_almost_all_of,
-  ride_harbor, rows, ride_along, nail_and_pull, it_fits_a_phone,
+  ride_harbor, rows, ride_along, nail_and_pull, whole_number, it_fits_a_phone,
 }
 
 with test_tabs
@@ -102,7 +102,7 @@ test "each arrow steers to its own side" {
 fn faint_trails(tab: BrowserTab) -> Int { tab.count(css(".trail.faint")) }
 
 fn first_reading(tab: BrowserTab) -> Int {
-  number(tab.texts(css(".readings td:nth-child(2)"))[0]).to_int() else panic("that's no reading")
+  whole_number(tab.texts(css(".readings td:nth-child(2)"))[0])
 }
 
 test "a second ride can be started over or dropped, and the first is left as it was" {
