@@ -80,7 +80,9 @@ pub fn it_fits_a_phone(tab: BrowserTab) {
   for (width, height) in [(390, 800), (360, 640), (320, 640), (305, 640)] {
     tab.resize(width, height)
     wait(1s)
-    expect not tab.overflows_horizontally(css(".notebook, .bends, .readings, .compared, fieldset label"))
+    expect not tab.overflows_horizontally(
+      css(".notebook, .bends, .readings, .compared, fieldset label")
+    )
     expect width < 320 or not tab.overflows_horizontally(css("html"))
     expect tabbed_to_unseen(tab) == []
     figures_keep_their_units(tab)

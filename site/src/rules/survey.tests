@@ -310,14 +310,8 @@ test "every ride meets the same weather" {
 }
 
 test "a first ride that's longer everywhere leaves no trace, though it went over a curb" {
-  var survey = survey_at(:riding)
-  (road, net_loft) = (survey.road, survey.road.bends[6].apex())
-  middle = road.slices.map(slice => slice.center)
-  follow(middle[..net_loft] + [road.slices[net_loft].point(-7.5)] + middle[net_loft..], edit survey)
-  expect survey.ride.is_finished and survey.ride.now.off_limits_meters > 1.0
-  survey.add_ride()
-  follow(Route.shortest.points(), edit survey)
-
+  survey = after_riding([:middle_and_over_net_loft, :shortest])
+  expect survey.rides.all[0].now.off_limits_meters > 1.0
   expect survey.rides.stretches().map(stretch => stretch.ride) == [1]
   found = debrief_of(survey)
   expect figures_of(found) == figures_of(debrief_of(after_riding([:shortest])))

@@ -1,17 +1,21 @@
 // The notebook's last page, with the verdict and the reasons for it.
+import ../rules/comparison { Agreement }
 import ../rules/outcome { is_false_gain }
 import ../rules/report { Report, gain }
 import ../rules/verdict { Verdict }
 import ../state/session
 import ./advice { advice }
 import ./bends_table { BendsTable }
+import ./compared_rides { ComparedRides }
 import ./figures { marker_name, meters, signed_meters }
 import ./prose { Prose }
+import ./sections { FinishedRides }
 
 pub view DebriefPage(report: Report) {
   bends = session.day.road.bends
+  compared = session.day.rides.comparison()
 
-  <Certificate report={report}/>
+  <Certificate report={report} agreement={compared.agreement()}/>
   <ul class="advice">
     for line in advice(report, bends) { <li><Prose text={line}/></li> }
   </ul>
@@ -19,7 +23,7 @@ pub view DebriefPage(report: Report) {
   <p class="muted">
     "The course loses what you rode beyond the line, and gains what you cut. Choose a bend to see it close up."
   </p>
-  <BendsTable bends={bends} lengths={report.bends}/>
+  <BendsTable bends={bends} lengths={report.bends} compared={compared}/>
   if report.bends.any(is_false_gain) {
     <p class="muted">
       "A gain that isn’t green is no real saving: you crossed the chalk lines elsewhere than the line does."
@@ -36,6 +40,11 @@ pub view DebriefPage(report: Report) {
       />
     }
   </dl>
+  if compared.logbooks.size > 1 {
+    <h3>"Your rides, side by side"</h3>
+    <ComparedRides compared={compared} bends={bends}/>
+    <FinishedRides logbooks={compared.logbooks} bends={bends}/>
+  }
   <footer>
     <button on.click={await session.leave()}>"Choose a course"</button>
     <button class="primary" on.click={session.ride_again()}>"Ride it again"</button>
@@ -49,7 +58,12 @@ table headline(verdict: Verdict) -> Str {
   :generous => "Certified, but very long"
 }
 
-view Certificate(report: Report) {
+fn agreement_line(agreement: Agreement?) -> Str {
+  found = agreement else return "There was only one ride."
+  if found.is_met() { "The rides agree." } else { "The rides don’t agree." }
+}
+
+view Certificate(report: Report, agreement: Agreement?) {
   is_short = report.verdict == :short
 
   <div class="certificate" class.short={is_short}>
@@ -60,6 +74,7 @@ view Certificate(report: Report) {
       if is_short { "under" } else { "over" }
       <Prose text=" the advertised {report.advertised_meters.with_commas()} m."/>
     </p>
+    <p class="muted">{agreement_line(agreement)}</p>
   </div>
 }
 

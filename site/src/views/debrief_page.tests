@@ -1,9 +1,11 @@
 import test_tabs { BrowserTab, css, wait }
 import ../rules/courses { Course }
+import ../rules/routes { Route }
 import ../rules/street { Street }
 import ../steps {
-  calibrate, click_map, drawn_points, figures_keep_their_units, finish_the_day, it_fits_a_phone, number,
-  open_course, ride_down_the_middle, ride_harbor, ride_tightly, tabbed_to_unseen,
+  calibrate, click_map, drawn_points, ride_along, nail_and_pull, reading, figures_keep_their_units,
+  finish_the_day, it_fits_a_phone, number, open_course, ride_down_the_middle, ride_harbor,
+  ride_tightly, tabbed_to_unseen,
 }
 
 with test_tabs
@@ -18,6 +20,8 @@ test "a ride from corner to corner fails, though its wheel measured the full dis
   finish_the_day(tab, extra: 100)
 
   expect tab.texts(css(".certificate h2")) == ["Failed: a short course"]
+  expect rides_line(tab) == "There was only one ride."
+    and tab.count(css(".kept-from, .compared")) == 0
 
   // At 11,266 counts to the kilometer, the 11,278 that were due are 1,001.06 m, and 100 more 8.88
   // m.
@@ -129,6 +133,108 @@ test "a cut across the sidewalk is green, and the bends that she rode wide are r
   expect not tab.has_text("Notebook", "chalk lines")
 }
 
+fn rides_line(tab: BrowserTab) -> Text { tab.texts(css(".certificate p:last-child")).join("") }
+
+fn after_riding(routes: [Route]) -> BrowserTab {
+  tab = open_course()
+  calibrate(tab, "Go to the start")
+  for i, route in routes {
+    if i > 0 { tab.click("Add a ride") }
+    ride_along(tab, route.points())
+  }
+
+  tab
+}
+
+// Each bend names the ride whose figure is ticked in the comparison.
+fn the_kept_rides_agree(tab: BrowserTab) {
+  named = tab.texts(css(".kept-from"))
+  expect named.size == 9
+  for i, words in named {
+    column = number(words.replace("From ride ", "")).to_int_clamped(1, 3) + 1
+    expect tab.count(css(".compared tr:nth-child({i + 1}) td:nth-child({column}) .kept")) == 1
+  }
+}
+
+test "two rides that don't agree can be spot on, and her best" {
+  set_time_limit(15m)
+  tab = after_riding([:wide_at_rope_walk, :wide_at_chapel])
+  compared = tab.texts(css(".compared tr, .kept-total, .agreement"))
+
+  // A third ride coasts to its end while she's asked about dropping it.
+  tab.click("Add a ride")
+  points = Route.cutting_customs_house.points()
+  ride_along(tab, points[..points.size - 1])
+  click_map(tab, 444.87, 97.3)
+  wait(2s)
+  tab.key_down("up")
+  wait(200ms)
+  tab.click("Go and recalibrate")
+  tab.key_up("up")
+  wait(1s)
+  expect tab.has_text(css(".compared"), "Ride 3")
+  tab.click("Drop it and recalibrate")
+  calibrate(tab, "Mark the course")
+  nail_and_pull(tab)
+
+  expect tab.texts(css(".certificate h2")) == ["Certified: spot on"]
+  expect rides_line(tab) == "The rides don’t agree."
+  expect tab.texts(css(".compared tr, .kept-total, .agreement")) == compared
+  expect bends_in(tab, :red) == [] and bends_in(tab, :green) == []
+  expect tab.texts(css(".kept-from"))[1] == "From ride 2"
+    and tab.texts(css(".kept-from"))[4] == "From ride 1"
+  the_kept_rides_agree(tab)
+  the_figures_agree(tab)
+
+  // The shortest line alone gives 1,000.97 m, and each count that the readings drop adds 9 cm.
+  length = figures(tab, ".length")[0]
+  expect length.is_near(1001.0, 0.2) and drawn_length(tab, ".string").is_near(length, 0.05)
+  tab.reload()
+  expect tab.texts(css(".best")) == ["Certified · best +{(length - 1000.0).to_fixed(2)} m"]
+}
+
+test "a corner that's cut on the third ride is green, and the debrief fits a phone" {
+  set_time_limit(15m)
+  tab = after_riding([:wide_at_rope_walk, :wide_at_chapel, :cutting_customs_house])
+  finish_the_day(tab)
+
+  expect tab.texts(css(".certificate h2")) == ["Certified: safely long"]
+  expect bends_in(tab, :green).has(1) and tab.texts(css(".kept-from"))[0] == "From ride 3"
+  expect tab.has_text("Notebook", "where no runner may go") and has_red_trail(tab)
+  the_kept_rides_agree(tab)
+  the_figures_agree(tab)
+  the_labels_are_clear(tab)
+  for ride in 1..=3 { tab.click("Ride {ride}’s readings") }
+  expect tab.count(css(".rides button")) == 0
+  it_fits_a_phone(tab)
+
+  tab.click("Ride it again")
+  expect tab.count(css(".faint, .compared, .rides")) == 0
+}
+
+fn has_red_trail(tab: BrowserTab) -> Bool { tab.count(css(`.trail-off-limits[d^="M"]`)) > 0 }
+
+test "a trip over the curb isn't held against her if none of that ride is kept" {
+  set_time_limit(15m)
+  tab = open_course()
+  calibrate(tab, "Go to the start")
+  ride_along(tab, Route.middle_and_over_net_loft.points())
+  expect has_red_trail(tab)
+  for _ in 0..2 {
+    tab.click("Add a ride")
+    ride_along(tab, Route.shortest.points())
+  }
+
+  finish_the_day(tab)
+  expect tab.texts(css(".kept-from")) == List.filled(9, "From ride 2")
+  expect rides_line(tab) == "The rides agree."
+    and tab.has_text(css(".agreement"), "Rides 2 and 3 agree.")
+  expect not tab.has_text("Notebook", "where no runner may go") and not has_red_trail(tab)
+  expect tab.count(css(".key-off-limits")) == 0
+  the_figures_agree(tab)
+  the_map_agrees(tab)
+}
+
 table Color | in_table: Str          | on_map: Str {
   green     | ".gained"              | ".sign-gained"
   red       | ".lost"                | ".sign-lost"
@@ -200,9 +306,12 @@ fn the_labels_are_clear(tab: BrowserTab) {
 }
 
 fn drawn_length(tab: BrowserTab, selector: Str) -> F64 {
-  points = drawn_points(tab, selector)
   var length = 0.0
-  for i in 1..points.size { length += (points[i] - points[i - 1]).length() }
+  for piece in 1..=tab.count(css(selector)) {
+    points = drawn_points(tab, "#map :nth-child({piece} of {selector})")
+    for i in 1..points.size { length += (points[i] - points[i - 1]).length() }
+  }
+
   length
 }
 

@@ -24,7 +24,9 @@ pub view RidePage() {
   }
   if @logbooks.size > 1 {
     <ComparedRides compared={Comparison(@logbooks)} bends={@bends}/>
-    <p class="muted">"A section is kept even if you cut its corner, unless you strike out that ride."</p>
+    <p class="muted">
+      "A section is kept even if you cut its corner, unless you strike out that ride."
+    </p>
   }
   if @is_finished and @logbooks.size == 1 {
     <Sections logbook={@logbooks[0]} bends={@bends}/>

@@ -23,7 +23,12 @@ pub view Sections(logbook: Logbook, bends: [Bend], label: Str = "Sections of the
 }
 
 // Each finished ride's readings, folded away.
-pub view FinishedRides(logbooks: [Logbook], bends: [Bend], can_strike: Bool = false, on.strike: Size) {
+pub view FinishedRides(
+  logbooks: [Logbook],
+  bends: [Bend],
+  can_strike: Bool = false,
+  on.strike: Size,
+) {
   <ul class="rides" aria-label="Finished rides">
     // A number passes to the next ride when one is struck out, so a ride is known by its reading.
     for i, logbook in logbooks key logbook.first() {

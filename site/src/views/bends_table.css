@@ -1,0 +1,1 @@
+.kept-from { font-size: 0.8em }
