@@ -54,7 +54,10 @@ pub fn Comparison.kept_from(self, section: Size) -> Size {
 // The counts of each kept section.
 pub fn Comparison.kept(self) -> List<Int> {
   claim result.size == @section_count()
-  claim every section, counts in result { counts == @counts(@kept_from(section), section) }
+  claim every section, counts in result {
+    counts == @logbooks[@kept_from(section)].sections()[section]
+      and every logbook in @logbooks { counts <= logbook.sections()[section] }
+  }
 
   List.filled_by(@section_count(), section => @counts(@kept_from(section), section))
 }
@@ -126,8 +129,17 @@ pub fn Comparison.agreement(self) -> Agreement? {
 
 // Where the least figure is, or the first such on a tie.
 fn first_least(figures: [Int], except: Size? = none) -> Size? {
+  claim (result is none) == (figures.size == 0 or (figures.size == 1 and except == 0))
+  claim if result is some(found) {
+    found < figures.size and except != found and every i, figure in figures {
+      except == i or figures[found] < figure or (figures[found] == figure and found <= i)
+    }
+  }
+
   var best: Size? = none
   for i, figure in figures {
+    invariant (best is none) == (i == 0 or (i == 1 and except == 0))
+
     if except == i { continue }
     if not (best is some(found) and figures[found] <= figure) { best = i }
   }

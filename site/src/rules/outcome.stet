@@ -32,14 +32,12 @@ pub proof fn a_legal_ride_gains_nowhere(
   constants: Constants,
 ) {
   require not nails.is_empty()
+  require rides.comparison().section_count() == road.checkpoints().size
   require every ride in rides.all {
     every sample in ride.trail { sample.off_limits_meters == 0.0 }
   }
 
-  require every ride in rides.all {
-    every sample in ride.splits { sample.off_limits_meters == 0.0 }
-  }
-
+  require rides.is_legal_at_chalk_lines()
   claim if Report.new(road, rides, nails, constants) returns made {
     every bend in made.bends {
       if outcome(bend) returns found { found != :gained }

@@ -61,6 +61,7 @@ pub fn Report.margin(self) -> Int {
 // The last nail is the finish.
 pub fn Report.new(road: Street, rides: Rides, nails: [Nail], constants: Constants) -> Report {
   require not nails.is_empty()
+  require rides.comparison().section_count() == road.checkpoints().size
   claim result.advertised_meters == nails[nails.size - 1].meters
   claim result.line.roadway == road.roadway
   claim identical(result.finish, rides.at_count(road, nails[nails.size - 1].counts))
@@ -81,8 +82,7 @@ pub fn Report.new(road: Street, rides: Rides, nails: [Nail], constants: Constant
   claim every i, bend in result.bends { is_section(bend, i, result, road, rides, to_finish) }
 
   // No rounding charges a bend with a cut that she never made.
-  claim if result.finish.off_limits_meters == 0.0
-      and rides.all.all(ride => ride.splits.all(sample => sample.off_limits_meters == 0.0)) {
+  claim if result.finish.off_limits_meters == 0.0 and rides.is_legal_at_chalk_lines() {
     every bend in result.bends { bend.off_limits == 0 }
   }
 
@@ -131,7 +131,7 @@ spec fn is_section(
 }
 
 spec fn at_checkpoint(i: Int, made: Report, road: Street, rides: Rides) -> Lengths {
-  lengths_to(rides.rolled_through(i + 1), made.line.tape.millimeters_to(road.checkpoints()[i]))
+  lengths_to(rides.splits()[i + 1], made.line.tape.millimeters_to(road.checkpoints()[i]))
 }
 
 spec fn spans(section: Lengths, from: Lengths, to: Lengths) -> Bool {
@@ -163,10 +163,10 @@ fn lengths_to(rolled: Rolled, line_millimeters: Int) -> Lengths {
 // A bend that begins after the finish is no part of the course, and gets no section.
 fn checkpoints_before(finish: Sample, road: Street, rides: Rides, line: TautLine) -> List<Lengths> {
   reached = road.bends.count(bend => F64(bend.first) < finish.place.progress)
-  checkpoints = road.checkpoints()
+  (checkpoints, splits) = (road.checkpoints(), rides.splits())
   List.filled_by(
     max(reached - 1, 0),
-    i => lengths_to(rides.rolled_through(i + 1), line.millimeters_to(checkpoints[i])),
+    i => lengths_to(splits[i + 1], line.millimeters_to(checkpoints[i])),
   )
 }
 

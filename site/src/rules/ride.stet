@@ -184,6 +184,14 @@ fn stray_between(from: Sample, to: Sample) -> F64 {
 pub fn Ride.trail_between(self, first: Size, last: Size) -> List<Sample> {
   require @is_finished and first < last < @splits.size
   claim if first == 0 and last == @splits.size - 1 { identical(result, @trail) }
+  claim every sample in result {
+    @logbook.readings[first] <= sample.ticks / ticks_per_count <= @logbook.readings[last]
+  }
+
+  claim if @trail.all(sample => sample.off_limits_meters == 0.0)
+      and @splits.all(sample => sample.off_limits_meters == 0.0) {
+    every sample in result { sample.off_limits_meters == 0.0 }
+  }
 
   (from, to) = (@splits[first], @splits[last])
   (is_at_start, is_at_end) = (first == 0, last == @splits.size - 1)

@@ -24,7 +24,7 @@ pub fn Rides.new(all: [Ride]) -> Rides {
 
 pub fn Rides.add(edit self, ride: Ride) {
   require ride.is_finished and (@all.is_empty() or ride.splits.size == @all[0].splits.size)
-  claim identical(@all, old @all + [ride])
+  claim identical(@all, old @all + [ride]) and @all.size == old @all.size + 1
 
   @all.push(ride)
 }
@@ -48,6 +48,10 @@ pub fn Rides.kept_total(self) -> Int { @comparison().kept_total() }
 
 // Her trail along the kept sections, in order.
 pub fn Rides.stretches(self) -> List<Stretch> {
+  claim result.size >= 1 and result[0].first == 0
+  claim result[result.size - 1].end == @comparison().section_count()
+  claim every stretch in result { @is_kept(stretch) }
+
   var found = [@stretch_with(0)].list()
   while found[found.size - 1].end < @comparison().section_count() {
     found.push(@stretch_with(found[found.size - 1].end))
@@ -57,9 +61,7 @@ pub fn Rides.stretches(self) -> List<Stretch> {
 }
 
 fn Rides.stretch_with(self, section: Size) -> Stretch {
-  claim result.first <= section < result.end <= @comparison().section_count()
-  claim every other in result.first..result.end { @comparison().kept_from(other) == result.ride }
-  claim identical(result.trail, @all[result.ride].trail_between(result.first, result.end))
+  claim result.first <= section < result.end and @is_kept(result)
 
   compared = @comparison()
   ride = compared.kept_from(section)
@@ -67,6 +69,15 @@ fn Rides.stretch_with(self, section: Size) -> Stretch {
   while first > 0 and compared.kept_from(first - 1) == ride { first -= 1 }
   while end < compared.section_count() and compared.kept_from(end) == ride { end += 1 }
   Stretch { ride, first, end, trail: @all[ride].trail_between(first, end) }
+}
+
+spec fn Rides.is_kept(self, stretch: Stretch) -> Bool {
+  stretch.first < stretch.end <= @comparison().section_count()
+    and stretch.ride < @all.size
+    and (every section in stretch.first..stretch.end {
+      @comparison().kept_from(section) == stretch.ride
+    })
+    and identical(stretch.trail, @all[stretch.ride].trail_between(stretch.first, stretch.end))
 }
 
 // Where the wheel was after this many counts along the kept sections. The sample's distances and
@@ -91,8 +102,8 @@ pub fn Rides.count_near(self, point: Point, reach: F64) -> Int? {
   for stretch in @stretches() {
     chalk_reading = @all[stretch.ride].logbook.readings[stretch.first]
     for sample in stretch.trail {
-      (meters, counts) =
-        ((sample.point - point).length(), sample.ticks / ticks_per_count - chalk_reading)
+      meters = (sample.point - point).length()
+      counts = sample.ticks / ticks_per_count - chalk_reading
 
       // A chalk line's own reading leads to the stretch before, which may be across the road.
       if meters <= reach and (counts > 0 or stretch.first == 0) {
@@ -104,27 +115,74 @@ pub fn Rides.count_near(self, point: Point, reach: F64) -> Int? {
   near.min_by(found => found.0)?.1
 }
 
-// How far the wheel rolled in this many whole sections from the start.
-pub fn Rides.rolled_through(self, sections: Size) -> Rolled {
-  var total = Rolled {}
-  for section in 0..sections {
-    total = total.plus(@rolled_within(section, @kept_ride(section).splits[section + 1]))
+// How far the wheel had rolled along the kept sections, at the start and at the end of each.
+pub fn Rides.splits(self) -> List<Rolled> {
+  claim result.size == @comparison().section_count() + 1 and result[0] == Rolled {}
+  claim every section in 0..result.size - 1 {
+    @is_rolled_between(
+      result[section],
+      result[section + 1],
+      section,
+      @kept_split(section, section + 1),
+    )
   }
 
-  total
+  claim if @is_legal_at_chalk_lines() {
+    every split in result { split.off_limits == 0 }
+  }
+
+  var splits: List<Rolled> = [Rolled {}]
+  for section in 0..@comparison().section_count() {
+    splits.push(@rolled_on(splits[section], section, @kept_split(section, section + 1)))
+  }
+
+  splits
 }
 
 pub fn Rides.rolled_to(self, road: Street, counts: Int) -> Rolled {
+  spec found = @comparison().locate(counts).section
+  claim @is_rolled_between(@splits()[found], result, found, @at_count(road, counts))
+  claim if @is_legal_at_chalk_lines() and @at_count(road, counts).off_limits_meters == 0.0 {
+    result.off_limits == 0
+  }
+
   section = @comparison().locate(counts).section
-  @rolled_through(section).plus(@rolled_within(section, @at_count(road, counts)))
+  @rolled_on(@splits()[section], section, @at_count(road, counts))
 }
 
-fn Rides.kept_ride(self, section: Size) -> read Ride { @all[@comparison().kept_from(section)] }
+// Whether two figures differ by just what a section's kept ride rolled, from the chalk line where
+// it begins to a sample. So a gap between two rides adds nothing.
+spec fn Rides.is_rolled_between(
+  self,
+  before: Rolled,
+  after: Rolled,
+  section: Size,
+  to: Sample,
+) -> Bool {
+  from = @all[@comparison().kept_from(section)].splits[section]
+  after.ridden - before.ridden == rolled_by(to).ridden - rolled_by(from).ridden
+    and after.off_limits - before.off_limits
+      == rolled_by(to).off_limits - rolled_by(from).off_limits
+}
 
-// This is from the chalk line where a section begins to a sample of its kept ride.
-fn Rides.rolled_within(self, section: Size, to: Sample) -> Rolled {
-  (before, after) = (rolled_by(@kept_ride(section).splits[section]), rolled_by(to))
-  Rolled { ridden: after.ridden - before.ridden, off_limits: after.off_limits - before.off_limits }
+// Whether no ride had been off the roadway when any of its readings was taken.
+pub spec fn Rides.is_legal_at_chalk_lines(self) -> Bool {
+  every ride in @all {
+    every split in ride.splits { split.off_limits_meters == 0.0 }
+  }
+}
+
+fn Rides.kept_split(self, section: Size, index: Size) -> Sample {
+  @all[@comparison().kept_from(section)].splits[index]
+}
+
+// Adds the way from the chalk line where a section begins to a sample of its kept ride.
+fn Rides.rolled_on(self, so_far: Rolled, section: Size, to: Sample) -> Rolled {
+  (before, after) = (rolled_by(@kept_split(section, section)), rolled_by(to))
+  Rolled {
+    ridden: so_far.ridden + after.ridden - before.ridden,
+    off_limits: so_far.off_limits + after.off_limits - before.off_limits,
+  }
 }
 
 // This is from the start of the sample's own ride.
@@ -146,8 +204,4 @@ spec fn is_within_a_millimeter(figure: Int, meters: F64) -> Bool {
   } else {
     true
   }
-}
-
-fn Rolled.plus(self, more: Rolled) -> Rolled {
-  Rolled { ridden: @ridden + more.ridden, off_limits: @off_limits + more.off_limits }
 }

@@ -31,7 +31,7 @@ test "one count leads over the gap at a chalk line, and the gap isn't measured" 
 
   // A count is 89 mm, and each ride's reading drops a part of one.
   expect 0 < rides.rolled_to(road, chalk + 1).ridden - rides.rolled_to(road, chalk).ridden < 178
-  expect (rides.rolled_through(2).ridden - (142_083 + 142_000)).abs() < 300
+  expect (rides.splits()[2].ridden - (142_083 + 142_000)).abs() < 300
 }
 
 test "a click finds only the kept sections, and stays on its own side of a gap" {

@@ -152,12 +152,12 @@ pub fn Survey.advance(edit self, steering: Steering, seconds: F64) -> Bool {
   is_moving = @ride.advance(@road, steering, seconds)
   if not @ride.is_finished { return is_moving }
 
-  if @is_calibrating() {
+  if @stage == :riding {
+    @rides.add(@ride)
+  } else {
     edit rides = if @stage == :morning { @morning } else { @afternoon }
     rides.push(@ride.logbook)
     @line_up_on_straight(@stage, not @is_outward)
-  } else {
-    @rides.add(@ride)
   }
 
   false
