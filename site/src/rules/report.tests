@@ -2,6 +2,7 @@ import ./courses { Course }
 import ./fixtures { zigzag }
 import ./plan { Point, Slice }
 import ./ride { Ride, ride_through }
+import ./rides { three_rides }
 import ./slow_search { Search, Way }
 import ./street { Place }
 import ./tracks { Imprint, Style, Tracked, ride_all_of }
@@ -97,6 +98,34 @@ test "every bend of every course agrees with the wheel's track and the slow sear
     expect is_rounded(bend.off_limits, wheel.off_limits_meters - wheel_before.off_limits_meters)
     expect is_rounded(bend.line, line - line_before)
     (wheel_before, line_before) = (wheel, line)
+  }
+}
+
+test "with three rides, every bend agrees with the wheel's track on the ride that's kept" {
+  course = each(Course.harbor, Course.old_town, Course.park)
+  road = Street(course.plan())
+  tracked = three_rides(road)
+
+  // Without the first ride, some of the sections that are kept go over the curbs.
+  counted = tracked[each(0, 1)..]
+  rides = Rides(counted.map(one => one.ride))
+  nail = Nail { meters: course.meters, counts: rides.kept_total() - 300 }
+  report = Report(road, rides, [nail], constants)
+  expect report.bends.size == road.bends.size
+  expect counted.size == 3 or report.bends.any(bend => bend.off_limits > 0)
+
+  chalk = road.checkpoints().map(slice => road.slices[slice])
+  for i, bend in report.bends {
+    kept = counted.min_by(one => one.ride.logbook.sections()[i]) else panic("there's no ride")
+    from = if i == 0 { kept.track[0] } else { wheel_at(chalk[i - 1], kept) }
+    to = if i == chalk.size - 1 {
+      kept.at_click(kept.ride.counts() - 300)
+    } else {
+      wheel_at(chalk[i], kept)
+    }
+
+    expect is_rounded(bend.ridden, to.meters - from.meters)
+    expect is_rounded(bend.off_limits, to.off_limits_meters - from.off_limits_meters)
   }
 }
 

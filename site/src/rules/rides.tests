@@ -73,14 +73,19 @@ fn good_in_parts(road: Street, turn: Int, style: Style) -> Tracked {
   tracked
 }
 
-test "every count of three rides leads back to the wheel, on a section that's kept" {
-  set_time_limit(120s)
-  road = Street(each(Course.harbor, Course.old_town, Course.park).plan())
-  tracked = [
+// Each of these is the shortest in some sections.
+pub fn three_rides(road: Street) -> List<Tracked> {
+  [
     good_in_parts(road, 0, :doubling_back),
     good_in_parts(road, 1, :over_the_curbs),
     good_in_parts(road, 2, :over_the_curbs),
   ]
+}
+
+test "every count of three rides leads back to the wheel, on a section that's kept" {
+  set_time_limit(120s)
+  road = Street(each(Course.harbor, Course.old_town, Course.park).plan())
+  tracked = three_rides(road)
   rides = Rides(tracked.map(one => one.ride))
   expect Set.of(rides.stretches().map(stretch => stretch.ride)).size == 3
 

@@ -188,6 +188,45 @@ fn follow(points: [Point], edit survey: Survey) {
   }
 }
 
+type RideStep = finish | some_way | add_ride | start_over | strike(u8)
+type RideSteps = List<RideStep> where it.size <= 10
+
+test "the rides that count are those that she finished, and didn't drop or strike out" (
+  steps: RideSteps,
+) {
+  set_time_limit(120s)
+  var survey = survey_at(:riding), counted = List<Size>(), is_under_way = true
+  for step in steps {
+    (began, reading) = (survey.ride.logbook.first(), survey.ride.counter.reading())
+    match step {
+      :finish => {
+        ride_out(edit survey)
+        if is_under_way { counted.push(began) }
+        is_under_way = false
+      }
+      :some_way => _ = survey.advance(:by_hand(true, :straight), 0.5)
+      :add_ride => {
+        survey.add_ride()
+        if counted.size < 3 { is_under_way = true }
+      }
+      :start_over => {
+        survey.start_over()
+        if not is_under_way { _ = counted.pop() }
+        is_under_way = true
+      }
+      :strike(any_index) => {
+        index = any_index % 4
+        survey.strike_out(index)
+        if counted.size > 1 and index < counted.size { _ = counted.remove(index) }
+      }
+    }
+
+    expect first_readings(survey) == counted and survey.ride.is_finished != is_under_way
+    expect survey.ride.counter.reading() >= reading
+    expect survey.can_go_on() != counted.is_empty()
+  }
+}
+
 const a = Route.wide_at_rope_walk
 const b = Route.wide_at_chapel
 const c = Route.cutting_customs_house
