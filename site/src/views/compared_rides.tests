@@ -2,7 +2,10 @@ import test_tabs { BrowserTab, css, wait }
 import ../rules/courses { Course }
 import ../rules/routes { Route }
 import ../rules/street { Street }
-import ../steps { calibrate, click_map, it_fits_a_phone, number, open_course, reading, ride_along }
+import ../steps {
+  calibrate, click_map, it_fits_a_phone, number, open_course, reading, ride_along,
+  ride_down_the_middle, finish_the_day,
+}
 
 with test_tabs
 
@@ -88,4 +91,20 @@ test "three rides are compared, and struck out until one is left" {
   tab.click("Strike out Ride 2")
   expect tab.texts(css(".sum")) == [sums[1]] and reading(tab) == stopped
   expect tab.count(css(".compared, .rides button, .faint")) == 0 and tab.count(css(".trail")) == 1
+}
+
+test "three rides of the longest course fit a phone, before and after the debrief" {
+  set_time_limit(20m)
+  tab = open_course(title: Course.park.title)
+  calibrate(tab, "Go to the start")
+  for ride in 1..=3 {
+    if ride > 1 { tab.click("Add a ride") }
+    ride_down_the_middle(tab, :park)
+  }
+
+  expect tab.count(css(".kept")) == 13
+  it_fits_a_phone(tab)
+  finish_the_day(tab, course: :park)
+  expect tab.count(css(".kept")) == 13 and tab.count(css(".kept-from")) == 13
+  it_fits_a_phone(tab)
 }
