@@ -5,7 +5,7 @@ counter on its wheel. It has three courses and no server. It's written in Stet, 
 experimental, and has been tried only in Chromium.
 
     stet run --watch    # serves the page, and prints its address
-    stet test           # the page tests need Chromium, and take about ten minutes
+    stet test           # the page tests need Chromium, and take ten to fifteen minutes
     stet prove
 
 ## How to use it
@@ -53,6 +53,21 @@ That the page never panics is only tested.
   reading for the start and for each checkpoint, and a finished ride's last one is the counter's.
 - **Only tested:** The counter turns by the right amount for each meter, as the tire warms.
 
+### Each section is kept from its shortest ride
+
+- **Proved:** Each kept section has the fewest counts that any finished ride gave it, and is the
+  earliest ride's on a tie. The kept total is their sum, and is never more than any ride's total.
+  The two rides that are compared, their difference, the counts allowed, whether they agree and the
+  section that's named are all as described above.
+- **Proved:** A ride counts from when it's finished, and there are never more than three. Starting
+  over drops just the latest, and striking out just the one chosen. Going on to recalibrate leaves
+  out a ride that's under way. The nails and the report use only the rides that are left.
+- **Proved:** A count leads to a reading within a kept section, on that section's own ride, and its
+  place is worked out from the kept part of that ride's trail. With one ride, that's the first
+  reading plus the count, on the whole trail.
+- **Only tested:** That place is where the wheel was, to 3 mm, at every count of three rides of each
+  course. Every ride meets the same weather, and a click finds only the kept sections.
+
 ### The reference line never leaves the permitted roadway
 
 The roadway is a row of four-sided cells, which end 30 cm from the curbs as they're drawn, and from
@@ -71,9 +86,9 @@ that edge. A bend is made of short straight pieces, on the map and in the measur
 
 - **Proved:** The debrief always has a report. Its verdict is a failure exactly when the line's
   measured length is under the course's advertised distance, whatever the ride measured. That line
-  is on the course's own road, and ends at the place that the ride gives for the finish nail's
-  count, to a ten-thousandth of a cell. The report's rounded length never contradicts the verdict
-  or the grade.
+  is on the course's own road, and ends at the place that the kept sections give for the finish
+  nail's count, to a ten-thousandth of a cell. The report's rounded length never contradicts the
+  verdict or the grade.
 - **Proved:** The measured length is never more than the line's true length, so a certified line is
   truly long enough. It's less than 2 mm under, for a line of up to 3,000 cells. The longest course
   has about 500.
@@ -86,9 +101,10 @@ that edge. A bend is made of short straight pieces, on the map and in the measur
 ### The debrief accounts for every centimeter
 
 - **Proved:** The gains and losses add up to the line's length. Each bend's figures are the lengths
-  of the line and of the recorded ride between that bend's own checkpoints. The safety factor, the
-  placing of the finish and the tire each get just their own part. The tire's is all that the
-  constant got wrong, so it includes any wobble in the calibration rides.
+  of the line and of the kept ride's record between that bend's own checkpoints, and a gap between
+  two rides adds nothing. The safety factor, the placing of the finish and the tire each get just
+  their own part. The tire's is all that the constant got wrong, so it includes any wobble in the
+  calibration rides, and the parts of a count that the readings drop.
 - **Only tested:** The ride's recorded meters, and the lengths to the markers before the finish.
   Every bend of every course, and 399 markers along each, agree to 1.6 cm with the wheel's track and
   the slow search. Where the finish should have been is only tested too.
@@ -96,10 +112,11 @@ that edge. A bend is made of short straight pieces, on the map and in the measur
 ### Green is only for a cut
 
 - **Proved:** A bend counts as gained exactly when it shows a gain and a centimeter or more off the
-  roadway in its own section, and as lost exactly when it shows a loss of 10 cm or more. A ride that
-  has recorded nothing off the roadway has no gained bend.
-- **Only tested:** A ride that keeps to the roadway records nothing off it, even along its limits.
-  The table and the map both show a gained bend in green, a lost one in red, and the others plain.
+  roadway in its own section, and as lost exactly when it shows a loss of 10 cm or more. If none of
+  her rides has recorded anything off the roadway, no bend is gained.
+- **Only tested:** A ride that keeps to the roadway records nothing off it, even along its limits. A
+  trip over the curb just past a kept section isn't charged to a finish within it. The table and the
+  map both show a gained bend in green, a lost one in red, and the others plain.
 
 ### The day's work
 
@@ -111,15 +128,17 @@ These are proved:
 - Every nail was driven with the calibrations and the choices that the debrief uses. While she's
   marking, the choices can be changed exactly when no nail is in.
 - Going on moves one stage, and marking comes only after a finished ride and two rides of each
-  calibration. The ride that's judged is the one that she rode. Riding again keeps the morning's
-  calibration, and clears the afternoon's and the nails.
+  calibration. The rides that are judged are those that she rode. Riding again keeps the morning's
+  calibration, and clears the rides, the afternoon's calibration and the nails.
 - While she's marking and a marker is due, a nail is accepted exactly when it's past the one before
-  and within the ride. The nails are the course's markers in turn, and none moves in the debrief.
+  and within the kept total. The nails are the course's markers in turn, and none moves in the
+  debrief.
 - A course's best is the closest certified result that was entered, and never a short one. Entering
   it and saving it in the browser are only tested.
 
 The bicycle and all that the page shows are only tested. The page tests work two whole days on each
-course, one along the shortest line and one down the middle. They check that:
+course, one along the shortest line and one down the middle. They also work days of two or
+three rides on Harbor Kilometer, and one of three on Heron Park. They check that:
 
 - At 1280 by 800, with the whole course in view, every label on the map is whole and uncovered. On a
   phone, the counter or the legend can still hide one until she moves the map.
@@ -149,6 +168,12 @@ course, one along the shortest line and one down the middle. They check that:
   So does every press of a key, and every quick click on the buttons from −10 to +100.
 - Each bend's section runs from the middle of the straight before it to the middle of the one after,
   to within 2.5 m. The last section ends at the finish, and any bends beyond it are left out.
+- With several rides, a bend names the ride that its own section was kept from. If the finish is
+  past that section's chalk line but short of the next bend, its figures run on to the finish.
+- Striking out a ride doesn't ask first, as in a calibration. If she strikes out her latest ride,
+  "Start over" drops the latest that's left, and its question gives that ride's number.
+- After "Ride it again", the counter goes on from the end of the last ride that counted, and not
+  from the afternoon's calibration.
 - A course that passes is "spot on" within 0.3% of its distance, and "safely long" within 1%, by the
   whole centimeters on its certificate.
 - Each course's weather is always the same, and time is compressed.
@@ -161,4 +186,5 @@ leaves these:
 - extra/zoomable, since the map's camera follows the bicycle and its labels keep their size. Its
   guide points to extra/gestures for a map with no edges.
 - widgets/shortcuts, which runs a command for each press. The bicycle's keys are held.
-- widgets/tabs, since the stages come in order and can't be chosen.
+- widgets/tabs, since the stages come in order and can't be chosen. Each ride's readings are in a
+  `<details>`, so that they're folded away at first, and two can be open at once.
