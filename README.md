@@ -115,8 +115,8 @@ that edge. A bend is made of short straight pieces, on the map and in the measur
   roadway in its own section, and as lost exactly when it shows a loss of 10 cm or more. If none of
   her rides has recorded anything off the roadway, no bend is gained.
 - **Only tested:** A ride that keeps to the roadway records nothing off it, even along its limits. A
-  trip over the curb just past a kept section isn't charged to a finish within it. The table and the
-  map both show a gained bend in green, a lost one in red, and the others plain.
+  trip over the curb isn't charged if that section was kept from another ride. The table and the map
+  both show a gained bend in green, a lost one in red, and the others plain.
 
 ### The day's work
 
