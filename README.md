@@ -16,7 +16,7 @@ experimental, and has been tried only in Chromium.
    Then **add a ride** if you like, for up to three, and compare them section by section.
 3. **Recalibrate,** now that the day has warmed the tire.
 4. **Mark.** Choose a constant, add counts for any meters you wasted, and nail down the markers and
-   the finish.
+   the finish. If the constants show that you spoiled an afternoon ride, go **back to the straight**.
 5. **Debrief.** A string is pulled tight through the streets. You get the verdict, the meters gained
    or lost at each bend, and where the finish should have been.
 
@@ -40,6 +40,19 @@ second ride can mend a bend that the first took wide.
   the next section's own ride. A count that just uses up a section stays in it. From here on, your
   trail and the debrief are of the kept sections alone. Where two rides cross a chalk line at
   different places, nothing is drawn or measured between them.
+
+### Going back to the straight
+
+A warm tire makes fewer counts, so an afternoon constant above the morning's means a spoiled ride.
+"Back to the straight", on the marking page, returns you to Recalibrate as often as you like.
+
+- **There,** the afternoon's rides are listed as you left them. Strike any out, ride more in the
+  afternoon's weather, or change nothing. There can be four, and you need two to go on. The morning's
+  calibration and your rides of the course can't be changed.
+- **Back at marking,** the constants and the counts due come from the rides that are then listed.
+  Your choice of constant and of the safety factor is as you left it, and the extra counts are 0.
+- **Once a nail is in,** the button is disabled until you undo every nail, and the page says so. The
+  markers share one constant, and another afternoon ride would change it.
 
 ## The rules that it keeps
 
@@ -164,6 +177,10 @@ three rides on Harbor Kilometer, and one of three on Heron Park. They check that
   crossing the chalk lines elsewhere than the line does, and a sentence by the table then says so.
 - The markers share one constant. It and the safety factor are held from the first nail, until she
   undoes every nail or rides again. The extra counts may change between nails.
+- The ticket for "Back to the straight" doesn't say what becomes of nails that are in. The button is
+  held with the constant, so no nail is lost unasked. It could instead ask, and pull them all up.
+- Back on the straight, the counter goes on from where it stood when she left, even if that ride was
+  struck out or unfinished. She starts a new ride, from the near nail.
 - A double click or a double tap drives one nail, or pulls up one. Clicks a second apart all count.
   So does every press of a key, and every quick click on the buttons from −10 to +100.
 - Each bend's section runs from the middle of the straight before it to the middle of the one after,
