@@ -16,7 +16,7 @@ experimental, and has been tried only in Chromium.
    Then **add a ride** if you like, for up to three, and compare them section by section.
 3. **Recalibrate,** now that the day has warmed the tire.
 4. **Mark.** Choose a constant, add counts for any meters you wasted, and nail down the markers and
-   the finish. If the constants show that you spoiled an afternoon ride, go **back to the straight**.
+   the finish. If you spoiled an afternoon ride, go **back to the straight** first.
 5. **Debrief.** A string is pulled tight through the streets. You get the verdict, the meters gained
    or lost at each bend, and where the finish should have been.
 
@@ -47,8 +47,8 @@ A warm tire makes fewer counts, so an afternoon constant above the morning's mea
 "Back to the straight", on the marking page, returns you to Recalibrate as often as you like.
 
 - **There,** the afternoon's rides are listed as you left them. Strike any out, ride more in the
-  afternoon's weather, or change nothing. There can be four, and you need two to go on. The morning's
-  calibration and your rides of the course can't be changed.
+  afternoon's weather, or change nothing. There can be four, and you need two to go on. The
+  morning's calibration and your rides of the course can't be changed.
 - **Back at marking,** the constants and the counts due come from the rides that are then listed.
   Your choice of constant and of the safety factor is as you left it, and the extra counts are 0.
 - **Once a nail is in,** the button is disabled until you undo every nail, and the page says so. The

@@ -49,6 +49,8 @@ pub type Survey {
   pub readonly method: Method = Method {},
   pub readonly nails: List<Nail> = [],
   is_outward: Bool = true,
+  // Where the counter stood when she last left the straight to mark.
+  parked_reading: Size = 0,
   // There's one of these for each nail.
   nailed_with: ProofOnly<List<Workings>> = proof_only([]),
 }
@@ -157,7 +159,7 @@ pub fn Survey.advance(edit self, steering: Steering, seconds: F64) -> Bool {
   } else {
     edit rides = if @stage == :morning { @morning } else { @afternoon }
     rides.push(@ride.logbook)
-    @line_up_on_straight(@stage, not @is_outward)
+    @line_up_on_straight(@stage, not @is_outward, @ride.counter.reading())
   }
 
   false
@@ -186,15 +188,16 @@ pub fn Survey.strike_out(edit self, index: Size) {
   if index < rides.size { _ = rides.remove(index) }
 }
 
-fn Survey.line_up_on_straight(edit self, stage: Stage, is_outward: Bool) {
+fn Survey.line_up_on_straight(edit self, stage: Stage, is_outward: Bool, reading: Size) {
   proved require stage is :morning | :afternoon
-  proved require stage == @stage or (@stage == :riding and not @rides.all.is_empty())
+  proved require stage == @stage
+    or (@stage is :riding | :marking and not @rides.all.is_empty() and @nails.is_empty())
 
   @stage = stage
   celsius = if @stage == :morning { @course.morning_celsius } else { @course.afternoon_celsius }
   @is_outward = is_outward
   @road = Street(courses.straight_plan(is_outward))
-  @ride = calibration_ride(@road, @ride.counter.reading(), celsius)
+  @ride = calibration_ride(@road, reading, celsius)
 }
 
 // She starts where the line does, so that a perfect ride is possible.
@@ -298,14 +301,23 @@ pub fn Survey.go_on(edit self) {
   if not @can_go_on() { return }
   match @stage {
     :morning => @line_up_on_course(Rides([]))
-    :riding => @line_up_on_straight(:afternoon, true)
+    :riding => @line_up_on_straight(:afternoon, true, @ride.counter.reading())
     :afternoon => {
       @stage = :marking
+      @parked_reading = @ride.counter.reading()
       @road = Street(@course.plan())
       @ride = @rides.all.last() else panic("the course was never ridden")
     }
     :marking | :debrief => @stage = :debrief
   }
+}
+
+// Another afternoon ride would change the constant, so she can go back only while that's free.
+pub fn Survey.can_go_back(self) -> Bool { @can_choose() }
+
+// Returns from marking to the afternoon's calibration.
+pub fn Survey.go_back(edit self) {
+  if @can_go_back() { @line_up_on_straight(:afternoon, true, @parked_reading) }
 }
 
 pub fn constant_of(rides: [Logbook]) -> Int? {
