@@ -65,6 +65,11 @@ pub fn go_on() {
   arrive()
 }
 
+pub fn go_back() {
+  @day.go_back()
+  arrive()
+}
+
 pub fn add_ride() {
   @day.add_ride()
   arrive()

@@ -3,6 +3,7 @@ legend { margin-bottom: 0.4rem; padding: 0; font-weight: 400 }
 fieldset label { padding: 0.4rem 0.5rem; border: 1px solid var(--border); border-radius: 0.6rem; background: var(--card) }
 fieldset label:has(:checked) { border-color: var(--primary) }
 fieldset strong { display: block; font-size: 1.05rem }
+.back { align-self: start }
 
 form { display: grid; gap: 0.7rem; margin: 0 }
 footer button:not(.icon) { padding-inline: 0.4rem }

@@ -74,8 +74,11 @@ view MethodChoice() {
     />
     "Add the 0.1% safety factor"
   </label>
+  <button class="back" disabled={not session.day.can_go_back()} on.click={session.go_back()}>
+    "Back to the straight"
+  </button>
   if not session.day.can_choose() {
-    <p class="muted">"To change the constant or the safety factor, undo every nail."</p>
+    <p class="muted">"To change the constant or the safety factor, or go back, undo every nail."</p>
   }
 }
 

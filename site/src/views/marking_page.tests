@@ -5,7 +5,8 @@ import ../rules/routes { Route }
 import ../rules/street { Street }
 import ../steps {
   calibrate, click_map, drawn_points, whole_number, figures_keep_their_units, it_fits_a_phone,
-  number, open_course, reading, ride_harbor, ride_along,
+  number, open_course, reading, ride_harbor, ride_along, ride_straight, ride_tightly, rows,
+  nail_and_pull,
 }
 
 with test_tabs
@@ -82,6 +83,7 @@ fn expect_choices(tab: BrowserTab, are_held: Bool = false) {
     expect tab.is_disabled(choice) == are_held
   }
 
+  expect tab.is_disabled("Back to the straight") == are_held
   expect tab.has_text("Notebook", "undo every nail") == are_held
 }
 
@@ -267,4 +269,131 @@ test "after two rides, the nails go along the kept sections alone" {
   figures_keep_their_units(tab)
   tab.click("−1")
   it_fits_a_phone(tab)
+}
+
+fn constants_shown(tab: BrowserTab) -> List<Text> { tab.texts(css("fieldset label")) }
+
+fn afternoon_counts(tab: BrowserTab) -> List<Int> {
+  tab.texts(css(".readings td:nth-child(4)")).map(whole_number)
+}
+
+fn open_afternoon() -> BrowserTab {
+  tab = open_course()
+  calibrate(tab, "Go to the start")
+  ride_tightly(tab, :harbor)
+  tab.click("Go and recalibrate")
+  tab
+}
+
+// The second ride of the straight runs west, and this one doubles back 10 m.
+fn spoil_the_second_ride(tab: BrowserTab) {
+  for x in [270.0, 280.0] {
+    click_map(tab, x, 0.0)
+    wait(4s)
+  }
+
+  ride_straight(tab)
+}
+
+test "she goes back to the straight, and mends a spoiled ride" {
+  set_time_limit(10m)
+  is_struck_at_once = each(true, false)
+  tab = open_afternoon()
+  ride_straight(tab)
+  spoil_the_second_ride(tab)
+  expect afternoon_counts(tab) == [3377, 3600]
+  (listed, parked) = (rows(tab, ".readings"), reading(tab))
+  tab.click("Mark the course")
+  expect constants_shown(tab) == ["Morning 11,274", "Average 11,452", "Afternoon 11,629"]
+  expect tab.texts(css(".sum strong")) == ["2,866 counts from the start"]
+
+  tab.double_click("Back to the straight")
+  wait(6s)
+  expect tab.texts(css("[aria-current]")) == ["Recalibrate"]
+  expect tab.texts(css(".done")) == ["Calibrate", "Ride"]
+  expect rows(tab, ".readings") == listed and reading(tab) == parked
+  expect tab.texts(css(".celsius")) == ["23 °C"]
+  if is_struck_at_once {
+    tab.click("Strike out Ride 2")
+    expect tab.is_disabled("Mark the course")
+    ride_straight(tab)
+  } else {
+    ride_straight(tab)
+    tab.click("Mark the course")
+    expect constants_shown(tab) == ["Morning 11,274", "Average 11,390", "Afternoon 11,505"]
+    expect tab.texts(css(".sum strong")) == ["2,851 counts from the start"]
+    tab.click("Back to the straight")
+    tab.click("Strike out Ride 2")
+  }
+
+  expect rows(tab, ".readings")
+    == [listed[0], "Ride 2 {parked.with_commas()} {(parked + 3377).with_commas()} 3,377"]
+  tab.click("Mark the course")
+  expect constants_shown(tab) == ["Morning 11,274", "Average 11,266", "Afternoon 11,257"]
+  drive_every_nail(tab)
+  expect tab.texts(css(".badge"))
+    == ["250 m at 2,820", "500 m at 5,639", "750 m at 8,459", "Finish at 11,278"]
+  tab.click("Pull the line taut")
+  expect tab.texts(css(".certificate h2")) == ["Certified: spot on"]
+}
+
+test "going back by the keyboard keeps her four rides and her choices, but not the extra counts" {
+  set_time_limit(10m)
+  tab = open_afternoon()
+  for _ in 0..4 { ride_straight(tab) }
+  tab.click("Mark the course")
+  tab.click("Afternoon")
+  tab.click("Add the 0.1% safety factor")
+  tab.type("Extra counts", "40")
+  tab.press("shift+tab")
+  expect tab.is_focused("Back to the straight")
+  tab.press("enter")
+  expect tab.is_focused("Notebook") and afternoon_counts(tab) == [3377, 3377, 3377, 3377]
+  expect tab.is_disabled("Ride straight to the far nail")
+  it_fits_a_phone(tab)
+
+  tab.click("Mark the course")
+  expect tab.is_checked("Afternoon") and not tab.is_checked("Add the 0.1% safety factor")
+  expect tab.value("Extra counts") == "0"
+  tab.press_in("Back to the straight", "space")
+  tab.click("Strike out Ride 4")
+  expect tab.is_enabled("Ride straight to the far nail")
+
+  tab.click("Mark the course")
+  drive_every_nail(tab)
+  expect tab.texts(css(".badge"))
+    == ["250 m at 2,815", "500 m at 5,629", "750 m at 8,443", "Finish at 11,257"]
+  expect tab.is_visible("Back to the straight")
+  tab.click("Pull the line taut")
+  expect tab.texts(css(".certificate h2")) == ["Failed: a short course"]
+  expect not tab.is_visible("Back to the straight")
+}
+
+fn trail_drawn(tab: BrowserTab) -> List<List<Point>> {
+  List.filled_by(
+    tab.count(css(".trail")),
+    i => drawn_points(tab, "#map :nth-child({i + 1} of .trail)"),
+  )
+}
+
+test "after two rides, going back leaves her trail as it was" {
+  set_time_limit(10m)
+  tab = open_course()
+  calibrate(tab, "Go to the start")
+  ride_along(tab, Route.wide_at_rope_walk.points())
+  tab.click("Add a ride")
+  ride_along(tab, Route.wide_at_chapel.points())
+  compared = rows(tab, ".compared")
+  tab.click("Go and recalibrate")
+  calibrate(tab, "Mark the course")
+  trail = trail_drawn(tab)
+  tab.click("Back to the straight")
+  ride_straight(tab)
+  expect afternoon_counts(tab) == [3377, 3377, 3377]
+  tab.click("Mark the course")
+  expect trail.size > 1 and trail_drawn(tab) == trail
+  nail_and_pull(tab)
+  expect tab.texts(css(".certificate h2")) == ["Certified: spot on"]
+  expect tab.texts(css(".certificate .muted")) == ["The rides don’t agree."]
+  expect compared.size == 10 and rows(tab, ".compared") == compared
 }
