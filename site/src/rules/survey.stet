@@ -79,6 +79,12 @@ pub type Survey {
   } else {
     @nails.is_empty()
   }
+  claim @afternoon.size <= 4
+  // The counter never goes back over an afternoon ride that's listed, however she comes and goes.
+  claim if @stage is :morning | :riding { @afternoon.is_empty() }
+  claim every listed in @afternoon {
+    listed.latest() <= (if @stage == :afternoon { @ride.logbook.latest() } else { @parked_reading })
+  }
   claim if @stage == :debrief { @nails.last()?.meters == @course.meters }
   // The nails are the course's markers in turn, and each is somewhere on the kept sections.
   claim every i, nail in @nails {
@@ -191,7 +197,9 @@ pub fn Survey.strike_out(edit self, index: Size) {
 fn Survey.line_up_on_straight(edit self, stage: Stage, is_outward: Bool, reading: Size) {
   proved require stage is :morning | :afternoon
   proved require stage == @stage
-    or (@stage is :riding | :marking and not @rides.all.is_empty() and @nails.is_empty())
+    or (stage == :afternoon and @stage is :riding | :marking and not @rides.all.is_empty())
+  proved require @nails.is_empty()
+  proved require every listed in @afternoon { listed.latest() <= reading }
 
   @stage = stage
   celsius = if @stage == :morning { @course.morning_celsius } else { @course.afternoon_celsius }
@@ -294,6 +302,10 @@ pub fn Survey.go_on(edit self) {
 
   claim @course == old @course and @morning == old @morning and @nails == old @nails
   claim if @stage != :riding { @afternoon == old @afternoon }
+  claim @method == old @method
+  claim if old @stage == :afternoon and @stage == :marking {
+    @parked_reading == old @ride.counter.reading()
+  }
 
   // The rides that she marks, and that are judged, are those that she finished.
   claim if old @stage != :morning { identical(@rides, old @rides) }
@@ -317,6 +329,17 @@ pub fn Survey.can_go_back(self) -> Bool { @can_choose() }
 
 // Returns from marking to the afternoon's calibration.
 pub fn Survey.go_back(edit self) {
+  claim if old (@stage == :marking and @nails.size == 0) {
+    @stage == :afternoon
+      and not @ride.is_finished
+      and @ride.logbook.readings == [old @parked_reading]
+  } else {
+    identical(self, old self)
+  }
+
+  claim identical(@rides, old @rides) and @morning == old @morning and @afternoon == old @afternoon
+  claim @course == old @course and @method == old @method and @nails == old @nails
+
   if @can_go_back() { @line_up_on_straight(:afternoon, true, @parked_reading) }
 }
 
