@@ -143,6 +143,9 @@ These are proved:
 - Going on moves one stage, and marking comes only after a finished ride and two rides of each
   calibration. The rides that are judged are those that she rode. Riding again keeps the morning's
   calibration, and clears the rides, the afternoon's calibration and the nails.
+- She can go back to the straight exactly when she's marking and no nail is in. That changes none of
+  her rides, neither calibration and neither choice, and the counter is where she left it. There are
+  never more than four afternoon rides. That a new one meets the afternoon's weather is only tested.
 - While she's marking and a marker is due, a nail is accepted exactly when it's past the one before
   and within the kept total. The nails are the course's markers in turn, and none moves in the
   debrief.
@@ -151,7 +154,8 @@ These are proved:
 
 The bicycle and all that the page shows are only tested. The page tests work two whole days on each
 course, one along the shortest line and one down the middle. They also work days of two or
-three rides on Harbor Kilometer, and one of three on Heron Park. They check that:
+three rides on Harbor Kilometer, one of three on Heron Park, and days on Harbor Kilometer when she
+goes back to the straight. They check that:
 
 - At 1280 by 800, with the whole course in view, every label on the map is whole and uncovered. On a
   phone, the counter or the legend can still hide one until she moves the map.
