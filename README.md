@@ -57,29 +57,31 @@ A warm tire makes fewer counts, so an afternoon constant above the morning's mea
 ## The rules that it keeps
 
 The rules are in site/src/rules, which has no vars or views. Each proof is about calls that return.
-That the page never panics is only tested.
+That the page never panics is only tested. So are the bicycle, what each control does, and all that
+the page shows.
+
+Chalk lines divide a course into sections, one for each bend. "The line" is the reference line,
+which the debrief draws as a string.
 
 ### Readings are whole numbers, and the sections add up exactly
 
-- **Proved:** Readings never go down, and riding on never changes one. Each section is the
-  difference of two readings, and the sections add up to the last reading less the first. There's a
-  reading for the start and for each checkpoint, and a finished ride's last one is the counter's.
+- **Proved:** Within a ride, readings never go down, and riding on never changes one. The counter is
+  read at the start, at each chalk line and at the end. Each section is the difference of two
+  readings, and a finished ride's sections add up to every count that it made.
 - **Only tested:** The counter turns by the right amount for each meter, as the tire warms.
 
 ### Each section is kept from its shortest ride
 
 - **Proved:** Each kept section has the fewest counts that any finished ride gave it, and is the
   earliest ride's on a tie. The kept total is their sum, and is never more than any ride's total.
-  The two rides that are compared, their difference, the counts allowed, whether they agree and the
-  section that's named are all as described above.
-- **Proved:** A ride counts from when it's finished, and there are never more than three. Starting
-  over drops just the latest, and striking out just the one chosen. Going on to recalibrate leaves
-  out a ride that's under way. The nails and the report use only the rides that are left.
-- **Proved:** A count leads to a reading within a kept section, on that section's own ride, and its
-  place is worked out from the kept part of that ride's trail. With one ride, that's the first
-  reading plus the count, on the whole trail.
-- **Only tested:** That place is where the wheel was, to 3 mm, at every count of three rides of each
-  course. Every ride meets the same weather, and a click finds only the kept sections.
+- **Proved:** The two rides with the smallest totals are compared, and agree exactly when they're
+  within 0.08%. The section that's named is the one where they differ most.
+- **Proved:** A ride counts from when it's finished, and there are never more than three. Striking
+  out drops just the one chosen. The nails and the debrief use only the rides that are left.
+- **Proved:** A count from the start leads to a reading within a kept section, on that section's own
+  ride. With one ride, that's the first reading plus the count.
+- **Only tested:** Starting over, or recalibrating in the middle of a ride, drops just the latest
+  ride. Every ride meets the same weather, and a click finds only the kept sections.
 
 ### The reference line never leaves the permitted roadway
 
@@ -97,35 +99,36 @@ that edge. A bend is made of short straight pieces, on the map and in the measur
 
 ### A course fails if that line is shorter than the advertised distance
 
-- **Proved:** The debrief always has a report. Its verdict is a failure exactly when the line's
-  measured length is under the course's advertised distance, whatever the ride measured. That line
-  is on the course's own road, and ends at the place that the kept sections give for the finish
-  nail's count, to a ten-thousandth of a cell. The report's rounded length never contradicts the
+- **Proved:** The debrief always has a verdict. It's a failure exactly when the line's measured
+  length is under the advertised distance, whatever the ride measured. The line is on the course's
+  own road, and ends at the finish nail. The certificate's rounded length never contradicts the
   verdict or the grade.
 - **Proved:** The measured length is never more than the line's true length, so a certified line is
   truly long enough. It's less than 2 mm under, for a line of up to 3,000 cells. The longest course
   has about 500.
 - **Only tested:** A certified course has no legal way through it that's short. A slack line would
   satisfy every claim, so the slow search measures each course at its first certified finish.
-- **Only tested:** The place that the ride gives for a count is where the wheel was. That's worked
-  out in floats, and agrees to 3 mm with a separate track of the wheel, at every count of every
-  course, on rides that keep to the middle, cross the curbs and double back.
+- **Only tested:** A nail goes where the wheel was at its count. That agrees to 3 mm with a separate
+  track of the wheel, at every count of every course, with one ride and with three. Those rides keep
+  to the middle, cross the curbs and double back.
 
 ### The debrief accounts for every centimeter
 
-- **Proved:** The gains and losses add up to the line's length. Each bend's figures are the lengths
-  of the line and of the kept ride's record between that bend's own checkpoints, and a gap between
-  two rides adds nothing. The safety factor, the placing of the finish and the tire each get just
-  their own part. The tire's is all that the constant got wrong, so it includes any wobble in the
-  calibration rides, and the parts of a count that the readings drop.
-- **Only tested:** The ride's recorded meters, and the lengths to the markers before the finish.
-  Every bend of every course, and 399 markers along each, agree to 1.6 cm with the wheel's track and
-  the slow search. Where the finish should have been is only tested too.
+- **Proved:** The advertised distance, with all the gains and losses, adds up to the line's length.
+  At each bend, the line is measured between that bend's chalk lines, or on to the finish for the
+  last bend that's reached.
+- **Proved:** The safety factor, the placing of the finish and the tire each get just their own
+  part. The tire's is all that the constant got wrong, so it includes any wobble in the calibration
+  rides, and the parts of a count that the readings drop.
+- **Only tested:** The meters ridden at each bend, on the roadway and off it, are those of its kept
+  ride, and a gap between two rides adds nothing. Every bend of every course, and 399 markers along
+  each, agree to 1.6 cm with the wheel's track and the slow search. Where the finish should have
+  been is only tested too.
 
 ### Green is only for a cut
 
-- **Proved:** A bend counts as gained exactly when it shows a gain and a centimeter or more off the
-  roadway in its own section, and as lost exactly when it shows a loss of 10 cm or more. If none of
+- **Proved:** A bend counts as gained exactly when its figures have both a gain and a centimeter or
+  more off the roadway. It counts as lost exactly when it shows a loss of 10 cm or more. If none of
   her rides has recorded anything off the roadway, no bend is gained.
 - **Only tested:** A ride that keeps to the roadway records nothing off it, even along its limits. A
   trip over the curb isn't charged if that section was kept from another ride. The table and the map
@@ -138,28 +141,38 @@ These are proved:
 - The constant is the morning's, the afternoon's or their average, as she chose, with the safety
   factor only if she asked for it. A calibration's constant, the average, the safety factor and the
   counts for a distance are each rounded up, by less than one.
-- Every nail was driven with the calibrations and the choices that the debrief uses. While she's
-  marking, the choices can be changed exactly when no nail is in.
-- Going on moves one stage, and marking comes only after a finished ride and two rides of each
-  calibration. The rides that are judged are those that she rode. Riding again keeps the morning's
-  calibration, and clears the rides, the afternoon's calibration and the nails.
-- She can go back to the straight exactly when she's marking and no nail is in. That changes none of
-  her rides, neither calibration and neither choice, and the counter is where she left it. There are
-  never more than four afternoon rides. That a new one meets the afternoon's weather is only tested.
+- While she's marking, she can change those two choices exactly when no nail is in. The debrief uses
+  the calibrations and the choices that stood when each nail went in.
+- No stage is skipped. Marking comes only after a finished ride of the course and two rides of each
+  calibration. There are never more than four afternoon rides.
+- "Ride it again" keeps the morning's calibration. It clears her rides of the course, the
+  afternoon's calibration and the nails.
+- She can go back to the straight exactly when she's marking and no nail is in. Going back leaves
+  her rides, both calibrations and her choices as they were. The counter is where it stood when she
+  left the straight.
 - While she's marking and a marker is due, a nail is accepted exactly when it's past the one before
   and within the kept total. The nails are the course's markers in turn, and none moves in the
   debrief.
-- A course's best is the closest certified result that was entered, and never a short one. Entering
-  it and saving it in the browser are only tested.
+- A course's best is the closest certified result that was entered, and never a short one.
 
-The bicycle and all that the page shows are only tested. The page tests work two whole days on each
-course, one along the shortest line and one down the middle. They also work days of two or
-three rides on Harbor Kilometer, one of three on Heron Park, and days on Harbor Kilometer when she
-goes back to the straight. They check that:
+These are only tested:
+
+- She can always go on once a stage's work is done.
+- Each ride of the straight is listed as she rode it, and leaves the earlier ones alone. After she
+  goes back, a new one meets the afternoon's weather.
+- A nail goes in at the counts due plus her extra counts.
+- Each debrief's result is entered, and her bests are saved in the browser.
+
+### What the page tests check
+
+They work two whole days on each course, one along the shortest line and one down the middle. They
+also work days of two or three rides on Harbor Kilometer, one of three on Heron Park, and days on
+Harbor Kilometer when she goes back to the straight. They check that:
 
 - At 1280 by 800, with the whole course in view, every label on the map is whole and uncovered. On a
   phone, the counter or the legend can still hide one until she moves the map.
 - Every page of the notebook fits a window 320 pixels wide, and keeps each figure with its unit.
+  That's tested with a mouse, and not with a touch screen, whose controls are larger.
 - The string that's drawn has the report's length, which is read back only on Harbor Kilometer.
 
 ## Settled limits
