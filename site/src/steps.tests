@@ -1,5 +1,5 @@
 // Steps and questions that the page tests share.
-import test_tabs { BrowserTab, css, open_tab, wait }
+import test_tabs { BrowserTab, css, open_blank_tab, open_tab, wait }
 import vectors { vec2 }
 import ./rules/courses { Course }
 import ./rules/plan { Point }
@@ -10,6 +10,21 @@ pub fn open_course(title: Str = "Harbor Kilometer") -> BrowserTab {
   tab = open_tab("/")
   tab.set_frame_rate(10)
   tab.click("Measure {title}")
+  tab
+}
+
+pub fn open_in_window(
+  course: Course,
+  width: Int,
+  height: Int,
+  is_touch: Bool = true,
+) -> BrowserTab {
+  tab = open_blank_tab()
+  if is_touch { tab.add_touch_screen() }
+  tab.resize(width, height)
+  tab.visit("/")
+  tab.set_frame_rate(10)
+  tab.click("Measure {course.title}")
   tab
 }
 

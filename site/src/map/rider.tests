@@ -1,0 +1,112 @@
+import test_tabs { BoundingBox, BrowserTab, css, wait }
+import vectors { vec2 }
+import ../rules/courses { Course }
+import ../rules/street { Street }
+import ../rules/taut_line { TautLine }
+import ../steps { number, open_in_window }
+
+with test_tabs
+
+fn is_within(box: BoundingBox, outer: BoundingBox) -> Bool {
+  outer.x <= box.x <= outer.x + outer.width - box.width
+    and outer.y <= box.y <= outer.y + outer.height - box.height
+}
+
+fn around(box: BoundingBox, pixels: F64) -> BoundingBox {
+  BoundingBox {
+    x: box.x - pixels,
+    y: box.y - pixels,
+    width: box.width + 2.0 * pixels,
+    height: box.height + 2.0 * pixels,
+  }
+}
+
+// These are whatever is drawn over the map, except the empty boxes that lay it out.
+const panels = "main > :first-child :not(#map, #map *, svg *, .instruments, #clearing)"
+
+// A box leaves out the width of a stroke, and the bicycle's widest is 5 pixels.
+fn the_bicycle_is_in_sight(tab: BrowserTab) {
+  (map, bicycle) = (tab.bounding_box("Map"), around(tab.bounding_box(css(".rider")), 2.5))
+  boxes = tab.bounding_boxes(css(panels))
+  expect is_within(bicycle, map) and boxes.filter(panel => panel.overlaps(bicycle)) == []
+  expect boxes.all(panel => is_within(panel, map))
+}
+
+fn is_in_sight(tab: BrowserTab, point: Point) -> Bool {
+  map = tab.bounding_box("Map")
+  shown = (tab.attribute("Map", "viewBox") else "").split(' ').list().map(number)
+  pixel = (point - vec2(shown[0], shown[1])) * (map.width / shown[2])
+  spot = BoundingBox { x: map.x + pixel.x, y: map.y + pixel.y, width: 1.0, height: 1.0 }
+  is_within(spot, map) and not tab.bounding_boxes(css(panels)).any(panel => panel.overlaps(spot))
+}
+
+// Points that are this far apart along the shortest line, and short of its end.
+fn stops_along(course: Course, meters: F64) -> List<Point> {
+  road = Street(course.plan())
+  points = TautLine(road, road.end()).points()
+  var stops = List<Point>(), left = meters
+  for i in 1..points.size - 1 {
+    length = (points[i] - points[i - 1]).length()
+    while left < length {
+      stops.push(points[i - 1].mix(points[i], left / length))
+      left += meters
+    }
+
+    left -= length
+  }
+
+  stops
+}
+
+fn calibrate_in_sight(tab: BrowserTab) {
+  for _ in 0..2 {
+    tab.click("Ride straight to the far nail")
+    for _ in 0..12 {
+      wait(500ms)
+      the_bicycle_is_in_sight(tab)
+    }
+  }
+
+  tab.click("Go to the start")
+}
+
+fn zoom_and_turn_the_phone(tab: BrowserTab, width: Int, height: Int) {
+  for button in ["Zoom in", "Zoom out", "Zoom out", "Zoom in"] {
+    before = tab.attribute("Map", "viewBox")
+    tab.tap(button)
+    wait(1s)
+    expect tab.attribute("Map", "viewBox") != before
+    the_bicycle_is_in_sight(tab)
+  }
+
+  // Its side is made long enough for a window that README.md allows.
+  tab.resize(if height > width { max(height, 568) } else { height }, width)
+  the_bicycle_is_in_sight(tab)
+  tab.resize(width, height)
+}
+
+test "on a phone, she sees the bicycle and the road ahead at every stop" {
+  set_time_limit(30m)
+  (course, width, height) = each(
+    (Course.park, 390, 664),
+    (Course.old_town, 360, 640),
+    (Course.harbor, 320, 550),
+    (Course.harbor, 568, 320),
+  )
+  tab = open_in_window(course, width, height)
+  calibrate_in_sight(tab)
+
+  // She taps 14 m ahead, and can see 21 m.
+  stops = stops_along(course, 7.0)
+  for i in 1..stops.size - 1 by 2 {
+    the_bicycle_is_in_sight(tab)
+    expect is_in_sight(tab, stops[i]) and is_in_sight(tab, stops[i + 1])
+    tab.finger_down("Map", stops[i].x, stops[i].y)
+    tab.finger_up()
+    wait(1500ms)
+    if i % 50 == 25 { zoom_and_turn_the_phone(tab, width, height) }
+  }
+
+  expect tab.count(css(".counter, .celsius, .gap, .mini-map")) == 4
+  expect tab.count(css(".readings tbody tr")) == course.plan().corners.size - 1
+}
