@@ -1,9 +1,10 @@
+import random
 import test_tabs { BoundingBox, BrowserTab, css, wait }
 import vectors { vec2 }
 import ../rules/courses { Course }
 import ../rules/street { Street }
 import ../rules/taut_line { TautLine }
-import ../steps { number, open_in_window }
+import ../steps { calibrate, click_map, number, open_in_window }
 
 with test_tabs
 
@@ -108,5 +109,85 @@ test "on a phone, she sees the bicycle and the road ahead at every stop" {
   }
 
   expect tab.count(css(".counter, .celsius, .gap, .mini-map")) == 4
+  expect tab.count(css(".readings tbody tr")) == course.plan().corners.size - 1
+}
+
+// Draws a window that README.md allows. Half are as low as it allows, and many are narrow.
+fn change_window(tab: BrowserTab, edit dice: random.Rng) {
+  (width, height) = if dice.below(2) == 0 { (320, 550) } else { (568, 320) }
+  tab.resize(width + dice.below(10).pow(3), height + dice.below(2) * dice.below(500))
+}
+
+// Six notches go from the least zoom to the most.
+fn zoom_by_wheel(tab: BrowserTab, notches: Int) {
+  for _ in 0..notches.abs() {
+    tab.scroll_by("Map", 0.0, if notches > 0 { -100.0 } else { 100.0 })
+  }
+}
+
+fn watch(tab: BrowserTab, frames: Int) {
+  for _ in 0..frames {
+    wait(100ms)
+    the_bicycle_is_in_sight(tab)
+  }
+}
+
+test "nothing hides the bicycle on the straight, in any window and at any zoom or speed" {
+  set_time_limit(10m)
+  is_touch = each(true, false)
+  var dice = random.new(if is_touch { 1 } else { 2 })
+  tab = open_in_window(:harbor, 320, 550, is_touch: is_touch)
+  for _ in 0..2 {
+    tab.click("Ride straight to the far nail")
+    for _ in 0..12 {
+      change_window(tab, edit dice)
+      zoom_by_wheel(tab, dice.below(10) - 4)
+      watch(tab, 5)
+    }
+  }
+
+  expect tab.is_enabled("Go to the start")
+}
+
+// There's one at each bend, since a curb would stop her if she aimed across its corner.
+fn stops_down_the_middle(course: Course) -> List<Point> {
+  road = Street(course.plan())
+  var stops = [road.slices[0].center].list()
+  for i, slice in road.slices[..road.slices.size - 2] {
+    is_far = (slice.center - stops[stops.size - 1]).length() > 35.0
+    if is_far or road.bends.any(bend => bend.apex() == i) { stops.push(slice.center) }
+  }
+
+  stops
+}
+
+test "nothing hides the bicycle on a course, in any window and whichever way it points" {
+  set_time_limit(30m)
+
+  // Old Town has the tallest small map.
+  (course, is_touch) = each((Course.old_town, true), (Course.harbor, false))
+  var dice = random.new(if is_touch { 3 } else { 4 })
+  tab = open_in_window(course, 1280, 800, is_touch: is_touch)
+  calibrate(tab, "Go to the start")
+  for i, stop in stops_down_the_middle(course) {
+    // She aims from further out in a large window, where the next stop is in view.
+    zoom_by_wheel(tab, -4)
+    tab.resize(1280, 800)
+    click_map(tab, stop.x, stop.y)
+    change_window(tab, edit dice)
+    zoom_by_wheel(tab, dice.below(7))
+    for _ in 0..3 {
+      watch(tab, 2)
+      wait(700ms)
+    }
+
+    // Now and then she turns right around, on the spot.
+    if i % 10 == 9 {
+      tab.key_down("left")
+      watch(tab, 35)
+      tab.key_up("left")
+    }
+  }
+
   expect tab.count(css(".readings tbody tr")) == course.plan().corners.size - 1
 }
