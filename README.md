@@ -8,6 +8,9 @@ experimental, and has been tried only in Chromium.
     stet test           # the page tests need Chromium, and take ten to fifteen minutes
     stet prove
 
+It fits any window that's at least 320 by 550 pixels, or at least 568 by 320, with a mouse or a touch
+screen.
+
 ## How to use it
 
 1. **Calibrate.** Ride a 300 m straight two to four times, to learn your counts per kilometer.
@@ -133,6 +136,18 @@ that edge. A bend is made of short straight pieces, on the map and in the measur
 - **Only tested:** A ride that keeps to the roadway records nothing off it, even along its limits. A
   trip over the curb isn't charged if that section was kept from another ride. The table and the map
   both show a gained bend in green, a lost one in red, and the others plain.
+
+### While she can ride, nothing hides the bicycle
+
+The counter's panel and the small map have a row along the top of the map, and the zoom buttons have
+one along the bottom. The map slides as far as it must to keep the bicycle between those rows.
+
+- **Proved:** Given a clear part of the map that's at least 76 pixels each way, the camera puts the
+  front hub at least 36 pixels inside it, and doesn't change the zoom. That's for maps of up to
+  100,000 pixels, places within 100 km, and 0.1 to 1,000 pixels to the meter.
+- **Only tested:** The page measures that part rightly, it's large enough, and the bicycle is drawn
+  within those 36 pixels. That's tried in windows and at zooms that are drawn at random, moving and
+  at rest. On a phone at the usual zoom, she sees the shortest line 21 m ahead whenever she stops.
 
 ### The day's work
 

@@ -9,6 +9,9 @@ const most_scale = 60.0
 // The labels around a course need this part of the frame.
 const label_room = 0.24
 
+// No part of the bicycle is this many pixels from its front hub, whichever way it points.
+const bicycle_reach = 38.0
+
 // The scale is in pixels to the meter.
 pub data Camera { center: Point, scale: F64 }
 
@@ -49,6 +52,43 @@ pub fn following(rider: Point, ahead: Point, zoom: F64, size: Point) -> Camera {
   scale = max(min(size.x, size.y) / 125.0, 3.6) * zoom
   reach = size / scale * 0.3
   Camera { center: rider + ((ahead - rider) * 0.55).min(reach).max(-reach), scale }
+}
+
+// Slides just far enough that the whole bicycle is in the `clearing`, which is given by its top
+// left and bottom right pixels. If that's too small for it, the hub goes in the middle.
+pub fn Camera.showing(self, hub: Point, clearing: (Point, Point), size: Point) -> Camera {
+  claim identical(result.scale, @scale)
+
+  // The bicycle that rider.stet draws ends 35.5 pixels from its hub.
+  claim if 0.1 <= @scale <= 1000.0
+      and @center.x.abs() <= 1e5
+      and @center.y.abs() <= 1e5
+      and hub.x.abs() <= 1e5
+      and hub.y.abs() <= 1e5
+      and has_room(clearing.0.x, clearing.1.x, size.x)
+      and has_room(clearing.0.y, clearing.1.y, size.y) {
+    clearing.0.x + 36.0 <= (hub.x - result.center.x) * @scale + size.x / 2.0 <= clearing.1.x - 36.0
+      and clearing.0.y + 36.0
+        <= (hub.y - result.center.y) * @scale + size.y / 2.0
+        <= clearing.1.y - 36.0
+  }
+
+  (low, high) = (clearing.0 - size / 2.0, clearing.1 - size / 2.0)
+  center = vec2(
+    center_showing(@center.x, @scale, hub.x, low.x, high.x),
+    center_showing(@center.y, @scale, hub.y, low.y, high.y),
+  )
+  Camera { center, scale: @scale }
+}
+
+spec fn has_room(low: F64, high: F64, size: F64) -> Bool {
+  0.0 <= low <= high <= size <= 1e5 and high - low >= 76.0
+}
+
+// This is along one axis, with `low` and `high` in pixels from the middle of the frame.
+fn center_showing(center: F64, scale: F64, hub: F64, low: F64, high: F64) -> F64 {
+  margin = min(bicycle_reach, (high - low) / 2.0)
+  min(max(center, hub - (high - margin) / scale), hub - (low + margin) / scale)
 }
 
 pub fn fitting(bounds: (Point, Point), size: Point) -> Camera {

@@ -27,3 +27,20 @@ test "a gesture never zooms the wrong way, or further than it asks" (scale: u8, 
   asked = before.scale * motion.scale
   expect min(before.scale, asked) <= before.moved(motion, size).scale <= max(before.scale, asked)
 }
+
+test "the camera slides only as far as the bicycle needs" {
+  before = Camera { center: vec2(100.0, 50.0), scale: 4.0 }
+  clearing = (vec2(0.0, 122.0), vec2(800.0, 558.0))
+  expect before.showing(vec2(160.0, 20.0), clearing, size) == before
+
+  // These put the hub 38 pixels inside the clearing's top left corner, and its bottom right.
+  expect before.showing(vec2(0.0, 0.0), clearing, size).center == vec2(90.5, 35.0)
+  expect before.showing(vec2(200.0, 120.0), clearing, size).center == vec2(109.5, 65.0)
+}
+
+test "in a clearing that's too small for the bicycle, its hub is in the middle" {
+  before = Camera { center: vec2(100.0, 50.0), scale: 4.0 }
+  clearing = (vec2(0.0, 280.0), vec2(800.0, 320.0))
+  hub = vec2(100.0, each(0.0, 90.0))
+  expect before.showing(hub, clearing, size).center == hub
+}

@@ -37,6 +37,15 @@ pub view FieldMap() {
     })
   }
 
+  task measure_clearing {
+    await page.watch_rect("#clearing", found => {
+      if found is some(box) and page.rect("#map") is some(map) {
+        corner = vec2(box.x - map.x, box.y - map.y)
+        viewport.set_clearing(corner, corner + vec2(box.width, box.height))
+      }
+    })
+  }
+
   // A pointer that led her to the end of the ride mustn't go on to drag the map.
   task forget_pointers {
     restart on viewport.is_following()
@@ -82,9 +91,12 @@ pub view FieldMap() {
       if viewport.is_following() { <Rider hovered={@hovered}/> }
       <Pin/>
     </svg>
-    if reading() is some(shown) { <Dashboard reading={shown}/> }
-    if session.day.stage == :riding and session.day.can_ride() { <MiniMap road={@road}/> }
+    <div class="instruments">
+      if reading() is some(shown) { <Dashboard reading={shown}/> }
+      if session.day.stage == :riding and session.day.can_ride() { <MiniMap road={@road}/> }
+    </div>
     if session.report is some(report) { <Legend report={report}/> }
+    <div id="clearing"></div>
     <ZoomButtons/>
   </div>
 }

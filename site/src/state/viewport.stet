@@ -15,15 +15,25 @@ const approach_meters = 32.0
 type Subject = whole_course | bend(Size) | chosen(Camera)
 
 var size: Point = vec2(880.0, 740.0)
-var shown = Camera { center: vec2(0.0, 0.0), scale: 1.0 }
+var gliding = Camera { center: vec2(0.0, 0.0), scale: 1.0 }
 var subject = Subject.whole_course
 var riding_zoom = 1.0
+
+// The corners of the part of the frame that has no panel over it.
+var clearing: (Point, Point) = (vec2(0.0, 0.0), @size)
 
 live goal: Camera = match @subject {
   _ if is_following() => following_bike()
   :whole_course => camera.fitting(session.day.road.bounds(), @size)
   :bend(index) => close_up(index)
   :chosen(chosen) => chosen
+}
+
+// The glide trails behind a moving bicycle, so this is what keeps it in sight.
+live shown: Camera = if is_following() {
+  @gliding.showing(session.day.ride.bike.position, @clearing, @size)
+} else {
+  @gliding
 }
 
 pub live view_box = @shown.view_box(@size)
@@ -57,12 +67,14 @@ pub fn area_around(bounds: (Point, Point)) -> (Point, Point) {
 pub fn resize(width: F64, height: F64) {
   if width < 1.0 or height < 1.0 or @size == vec2(width, height) { return }
   @size = vec2(width, height)
-  @shown = @goal
+  @gliding = @goal
 }
+
+pub fn set_clearing(low: Point, high: Point) { @clearing = (low, high) }
 
 pub fn reset() {
   show_whole_course()
-  @shown = @goal
+  @gliding = @goal
 }
 
 pub fn show_whole_course() { @subject = :whole_course }
@@ -73,8 +85,8 @@ pub fn move(motion: Motion) {
   if is_following() {
     @riding_zoom = (@riding_zoom * motion.scale).clamp(0.5, 3.0)
   } else {
-    @shown = @shown.moved(motion, @size)
-    @subject = :chosen(@shown)
+    @gliding = @gliding.moved(motion, @size)
+    @subject = :chosen(@gliding)
   }
 }
 
@@ -85,10 +97,10 @@ pub fn move_by_key(event: KeyEvent) {
 }
 
 task glide {
-  run while @shown != @goal
+  run while @gliding != @goal
 
   is_instant = prefers_stillness()
   await each_frame(seconds => {
-    @shown = if is_instant { @goal } else { @shown.toward(@goal, seconds) }
+    @gliding = if is_instant { @goal } else { @gliding.toward(@goal, seconds) }
   })
 }
