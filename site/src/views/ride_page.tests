@@ -145,3 +145,39 @@ test "a second ride can be started over or dropped, and the first is left as it 
   expect faint_trails(tab) == 0 and tab.count(css(".eyebrow")) == 0
   expect tab.is_disabled("Go and recalibrate")
 }
+
+// Chooses "Start over", and gives the question's words.
+fn ask_to_start_over(tab: BrowserTab) -> Text {
+  tab.click("Start over")
+  tab.texts(css("dialog :is(h2, p)")).join(" ")
+}
+
+fn ride_for_counts(tab: BrowserTab, route: Route) -> Text {
+  began = reading(tab)
+  ride_along(tab, route.points())
+  (reading(tab) - began).with_commas()
+}
+
+test "starting over names the finished ride that it drops, and its counts" {
+  set_time_limit(15m)
+  tab = open_course()
+  calibrate(tab, "Go to the start")
+  first = ride_for_counts(tab, :shortest)
+  tab.click("Add a ride")
+  second = ride_for_counts(tab, :wide_at_chapel)
+  expect first != second
+  expect ask_to_start_over(tab)
+    == "Drop ride 2 and start over? Ride 2 is finished, with {second} counts, and will be dropped for good. You’ll keep the morning’s calibration, and what you rode before."
+  tab.click("Cancel")
+
+  (struck, left) = each((2, first), (1, second))
+  tab.click("Strike out Ride {struck}")
+  expect ask_to_start_over(tab)
+    == "Drop ride 1 and start over? Ride 1 is finished, with {left} counts, and will be dropped for good. You’ll keep the morning’s calibration."
+  tab.click("Cancel")
+  expect tab.texts(css(".sum strong")) == ["{left} counts"] and tab.is_enabled("Go and recalibrate")
+
+  tab.click("Start over")
+  tab.click("Back to the start")
+  expect tab.count(css(".sum, .rides")) == 0 and tab.is_disabled("Go and recalibrate")
+}
