@@ -5,14 +5,14 @@ import ./plan { Point, turn_between }
 import ./routes { Route }
 
 // Rides down the middle of the road to its end.
-fn ride_out(edit survey: Survey) {
+pub fn ride_out(edit survey: Survey) {
   loop {
     ahead = survey.road.slice_at(survey.ride.now.place.progress + 4.0)
     if not survey.advance(:toward(ahead.center), 0.1) { return }
   }
 }
 
-fn survey_at(stage: Stage, course: Course = :harbor) -> Survey {
+pub fn survey_at(stage: Stage, course: Course = :harbor) -> Survey {
   var survey = Survey(course)
   work_until(stage, edit survey)
   survey

@@ -3,6 +3,7 @@ import ../rules/comparison { Comparison }
 import ../state/session
 import ./compared_rides { ComparedRides }
 import ./prose { Prose }
+import ./questions
 import ./sections { FinishedRides, Sections }
 
 pub view RidePage() {
@@ -86,16 +87,7 @@ view Brief() {
 }
 
 fn start_over() {
-  number = session.day.latest_ride_number()
-  (question, detail) = if number == 1 {
-    ("Start this ride over?", "You’ll keep the morning’s calibration.")
-  } else {
-    (
-      "Start ride {number} over?",
-      "You’ll keep the morning’s calibration, and what you rode before.",
-    )
-  }
-
+  (question, detail) = questions.before_starting_over(session.day)
   if await session.confirm(question, detail, "Back to the start") { session.start_over() }
 }
 
