@@ -83,8 +83,15 @@ which the debrief draws as a string.
   out drops just the one chosen. The nails and the debrief use only the rides that are left.
 - **Proved:** A count from the start leads to a reading within a kept section, on that section's own
   ride. With one ride, that's the first reading plus the count.
-- **Only tested:** Starting over, or recalibrating in the middle of a ride, drops just the latest
-  ride. Every ride meets the same weather, and a click finds only the kept sections.
+- **Only tested:** Recalibrating in the middle of a ride drops just that ride. Every ride meets the
+  same weather, and a click finds only the kept sections.
+
+### "Start over" never drops a finished ride without saying which
+
+- **Proved:** While a ride is under way, starting over drops no finished ride. Otherwise it drops
+  just one, and the number and the total that are worked out for the question are that ride's.
+- **Only tested:** It's the latest ride that's left. The question says that it's finished, says
+  which, and gives its total counts.
 
 ### The reference line never leaves the permitted roadway
 
@@ -220,7 +227,7 @@ Harbor Kilometer when she goes back to the straight. They check that:
 - With several rides, a bend names the ride that its own section was kept from. If the finish is
   past that section's chalk line but short of the next bend, its figures run on to the finish.
 - Striking out a ride doesn't ask first, as in a calibration. If she strikes out her latest ride,
-  "Start over" drops the latest that's left, and its question gives that ride's number.
+  "Start over" drops the latest that's left, and its question gives that ride's number and counts.
 - After "Ride it again", the counter goes on from the end of the last ride that counted, and not
   from the afternoon's calibration.
 - A course that passes is "spot on" within 0.3% of its distance, and "safely long" within 1%, by the

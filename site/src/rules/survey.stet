@@ -250,6 +250,14 @@ pub fn Survey.latest_ride_number(self) -> Int {
   if @ride.is_finished { @rides.all.size } else { @rides.all.size + 1 }
 }
 
+// The total of the finished ride that starting over would drop, if it would drop one.
+pub fn Survey.counts_to_drop(self) -> Int? {
+  claim (result is none) == (@stage != :riding or not @ride.is_finished)
+
+  if @stage != :riding or not @ride.is_finished { return none }
+  (try @rides.all.last()).logbook.whole_ride()
+}
+
 // Drops her latest ride of the course, finished or not, and begins it again.
 pub fn Survey.start_over(edit self) {
   claim if old @stage == :riding {
@@ -257,6 +265,16 @@ pub fn Survey.start_over(edit self) {
       and identical(@rides.all, old @rides.all[..@latest_ride_number() - 1])
   } else {
     identical(self, old self)
+  }
+
+  // No finished ride is lost but the one whose number and counts she can be told beforehand.
+  spec index = old @latest_ride_number() - 1
+  claim if old @counts_to_drop() is some(counts) {
+    identical(@rides.all, (old @rides.all).without(index))
+      and counts
+        == (old @rides.all)[index].logbook.latest() - (old @rides.all)[index].logbook.first()
+  } else {
+    identical(@rides.all, old @rides.all)
   }
 
   if @stage != :riding { return }
