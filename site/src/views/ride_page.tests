@@ -181,3 +181,31 @@ test "starting over names the finished ride that it drops, and its counts" {
   tab.click("Back to the start")
   expect tab.count(css(".sum, .rides")) == 0 and tab.is_disabled("Go and recalibrate")
 }
+
+test "the question for a ride that's under way is true until she answers, even at the very end" {
+  set_time_limit(10m)
+  tab = open_course()
+  calibrate(tab, "Go to the start")
+  ride_almost_all_of(tab, :harbor)
+
+  // The street ends at (445, 95), and the bicycle rolls its last 2 m by itself.
+  click_map(tab, 444.83, 98.0)
+  wait(3s)
+  click_map(tab, 445.0, 95.0)
+  wait(300ms)
+  expect ask_to_start_over(tab) == "Start this ride over? You’ll keep the morning’s calibration."
+  wait(3s)
+  expect tab.texts(css(".notebook h2")) == ["Ride the runner’s line"]
+  tab.click("Cancel")
+  wait(3s)
+  expect tab.texts(css(".notebook h2")) == ["That’s the ride done"]
+
+  // Her answer leaves the ride before the one that was named.
+  kept = tab.texts(css(".sum strong"))
+  tab.click("Add a ride")
+  ride_along(tab, Route.shortest.points())
+  expect ask_to_start_over(tab).starts_with("Drop ride 2 and start over?")
+  tab.click("Back to the start")
+  tab.click("Ride 1’s readings")
+  expect tab.texts(css(".sum strong")) == kept and tab.count(css(".rides li")) == 1
+}
