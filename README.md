@@ -91,7 +91,8 @@ which the debrief draws as a string.
 - **Proved:** While a ride is under way, starting over drops no finished ride. Otherwise it drops
   just one, and the number and the total that are worked out for the question are that ride's.
 - **Only tested:** It's the latest ride that's left. The question says that it's finished, says
-  which, and gives its total counts.
+  which, and gives its total counts. The bicycle doesn't coast while she's asked, so a ride that's
+  under way can't finish meanwhile.
 
 ### The reference line never leaves the permitted roadway
 

@@ -44,6 +44,10 @@ pub fn let_go() {
   @levers.clear()
 }
 
+// Once she has let go, the bicycle still coasts the last of the way, unless it's paused.
+pub fn pause() { @is_rolling = false }
+pub fn resume() { @is_rolling = true }
+
 fn steering() -> Steering {
   if @target is some(point) { return :toward(point) }
   turn: Turn = match @levers.last_where(held => held != :pedal) {

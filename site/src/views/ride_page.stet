@@ -1,5 +1,6 @@
 // The notebook's page for the ride along the course.
 import ../rules/comparison { Comparison }
+import ../state/handlebars
 import ../state/session
 import ./compared_rides { ComparedRides }
 import ./prose { Prose }
@@ -88,7 +89,14 @@ view Brief() {
 
 fn start_over() {
   (question, detail) = questions.before_starting_over(session.day)
-  if await session.confirm(question, detail, "Back to the start") { session.start_over() }
+
+  // A ride that's asked about as under way mustn't finish before she answers.
+  handlebars.pause()
+  if await session.confirm(question, detail, "Back to the start") {
+    session.start_over()
+  } else {
+    handlebars.resume()
+  }
 }
 
 fn recalibrate() {
