@@ -90,6 +90,23 @@ pub fn figures_keep_their_units(tab: BrowserTab) {
   expect tab.bounding_boxes(css(".notebook .figure:not(.length *)")).all(box => box.height < 30.0)
 }
 
+// Nothing scrolls sideways, and each button, choice, figure and step holds its own words.
+pub fn all_is_whole(tab: BrowserTab, width: Int, height: Int) {
+  tab.resize(width, height)
+  wait(200ms)
+  holders = [
+    "html, header, .courses li, .notebook, .bends, .readings, .compared, footer, dialog",
+    "button, label, td, h1, h2, p, dl div, .badge",
+  ]
+  for selector in holders { expect not tab.overflows_horizontally(css(selector)) }
+  expect tab.bounding_boxes(css("button, label, header li, td"))
+    .all(box => 0.0 <= box.x <= F64(width) - box.width)
+
+  neighbors =
+    tab.bounding_boxes(css(".field > header > *, .notebook footer button, .courses button"))
+  for i, box in neighbors { expect not neighbors[..i].any(other => other.overlaps(box)) }
+}
+
 // The narrowest is what a scroll bar leaves of 320 pixels. The window is wide again afterward.
 pub fn it_fits_a_phone(tab: BrowserTab) {
   for (width, height) in [(390, 800), (360, 640), (320, 640), (305, 640)] {

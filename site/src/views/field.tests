@@ -1,0 +1,36 @@
+import test_tabs { BrowserTab, css }
+import ../rules/routes { Route }
+import ../steps { all_is_whole, calibrate, nail_and_pull, open_in_window, ride_along }
+
+with test_tabs
+
+// The window is wide again afterward, so that she can ride in long hops.
+fn it_fits_either_way_up(tab: BrowserTab) {
+  for (width, height) in [(667, 375), (568, 320), (320, 640)] { all_is_whole(tab, width, height) }
+  expect tab.count(css("header li")) == 5
+  tab.resize(1280, 800)
+}
+
+test "a day of three rides fits a touch screen, either way up" {
+  set_time_limit(20m)
+  tab = open_in_window(:harbor, 1280, 800)
+  calibrate(tab, "Go to the start")
+  for route in [Route.shortest, Route.wide_at_chapel, Route.wide_at_rope_walk] {
+    if route != :shortest { tab.click("Add a ride") }
+    ride_along(tab, route.points())
+    it_fits_either_way_up(tab)
+  }
+
+  tab.click("Start over")
+  it_fits_either_way_up(tab)
+  tab.click("Cancel")
+  tab.click("Go and recalibrate")
+  it_fits_either_way_up(tab)
+  calibrate(tab, "Mark the course")
+  expect tab.texts(css("fieldset label"))
+    == ["Morning 11,274", "Average 11,266", "Afternoon 11,257"]
+  it_fits_either_way_up(tab)
+  nail_and_pull(tab)
+  expect tab.count(css(".compared th")) == 4
+  it_fits_either_way_up(tab)
+}
