@@ -107,9 +107,25 @@ pub fn all_is_whole(tab: BrowserTab, width: Int, height: Int) {
   for i, box in neighbors { expect not neighbors[..i].any(other => other.overlaps(box)) }
 }
 
-// The narrowest is what a scroll bar leaves of 320 pixels. The window is wide again afterward.
+// Goes through the widths that README.md allows, at the lowest height for each, and then the
+// windows where the notebook is at its narrowest. The window is wide again afterward.
+pub fn it_fits_any_window(tab: BrowserTab) {
+  for width in 321..1000 by 40 {
+    all_is_whole(tab, width, if width < 568 { 550 } else { 320 })
+  }
+
+  for (width, height) in [(320, 550), (551, 550), (568, 320), (640, 400), (761, 1024)] {
+    all_is_whole(tab, width, height)
+  }
+
+  tab.resize(1280, 800)
+}
+
+// The narrowest each way up is what a scroll bar leaves of the notebook in the smallest window. The
+// window is wide again afterward.
 pub fn it_fits_a_phone(tab: BrowserTab) {
-  for (width, height) in [(390, 800), (360, 640), (320, 640), (305, 640)] {
+  it_fits_any_window(tab)
+  for (width, height) in [(390, 800), (360, 640), (320, 640), (305, 640), (568, 320), (522, 320)] {
     tab.resize(width, height)
     wait(1s)
     expect not tab.overflows_horizontally(

@@ -1,6 +1,10 @@
-import test_tabs { BrowserTab, css }
+import test_tabs { BrowserTab, css, wait }
 import ../rules/routes { Route }
-import ../steps { all_is_whole, calibrate, nail_and_pull, open_in_window, ride_along }
+import ../steps {
+  all_is_whole, calibrate, it_fits_a_phone, it_fits_any_window, nail_and_pull, open_in_window,
+  ride_along, ride_down_the_middle, ride_straight,
+}
+import ../rules/courses
 
 with test_tabs
 
@@ -33,4 +37,32 @@ test "a day of three rides fits a touch screen, either way up" {
   nail_and_pull(tab)
   expect tab.count(css(".compared th")) == 4
   it_fits_either_way_up(tab)
+}
+
+test "every stage of every course fits any window, on a touch screen" {
+  set_time_limit(30m)
+  course = each(courses.Course.all)
+  tab = open_in_window(course, 1280, 800)
+  for _ in 0..4 { ride_straight(tab) }
+  it_fits_a_phone(tab)
+  tab.click("Go to the start")
+  it_fits_any_window(tab)
+  ride_down_the_middle(tab, course)
+  it_fits_a_phone(tab)
+  tab.click("Go and recalibrate")
+  it_fits_any_window(tab)
+  calibrate(tab, "Mark the course")
+  it_fits_a_phone(tab)
+  for distance in course.markers().filter(meters => meters < course.meters) {
+    tab.click("Nail the {distance.with_commas()} m marker")
+    it_fits_any_window(tab)
+  }
+
+  tab.click("Nail the finish")
+  it_fits_a_phone(tab)
+  tab.click("Pull the line taut")
+  wait(4s)
+  it_fits_a_phone(tab)
+  tab.click("Choose a course")
+  it_fits_any_window(tab)
 }
