@@ -58,16 +58,22 @@ h1, h2, h3, p { margin: 0 }
 .key-line { --key: var(--line) }
 .key-off-limits { --key: var(--off-limits) }
 
-/* The notebook's pages share these. */
+/* The notebook's pages share these. They go by the notebook's own width, and not by the window's,
+   since beside the map it has only about half of that. */
 .notebook {
+  --margin: 1.25rem;
+  container: notebook / inline-size;
   display: flex;
   flex-direction: column;
   gap: 0.85rem;
-  padding: 1.25rem 1.25rem 0;
+  padding: var(--margin) var(--margin) 0;
   overflow-y: auto;
-  scroll-padding-bottom: 5rem; /* Keeps the focused control clear of the footer. */
+  scroll-padding-bottom: 6rem; /* Keeps the focused control clear of the footer. */
   border-left: 1px solid var(--border);
   outline: none;
+}
+@media (max-width: 760px) {
+  .notebook { --margin: 0.75rem }
 }
 .notebook > * { flex: none }
 .notebook h2 { font: 700 1.6rem / 1.15 var(--font-heading) }
@@ -79,20 +85,35 @@ h1, h2, h3, p { margin: 0 }
   z-index: 3;
   display: flex;
   gap: 0.5rem;
-  margin: auto -1.25rem 0;
-  padding: 0.75rem 1.25rem;
+  margin: auto calc(-1 * var(--margin)) 0;
+  padding: 0.75rem var(--margin);
   border-top: 1px solid var(--border);
   background: var(--paper);
 }
 .notebook footer > :last-child { flex: 1 }
+
+/* A button's words wrap, and it's never narrower than the longest of them. */
+.notebook footer button:not(.icon) {
+  flex-shrink: 1;
+  min-width: min-content;
+  height: auto;
+  padding-block: 0.2rem;
+  line-height: 1.15;
+  white-space: normal;
+}
 
 .compared td:has(.kept) { background: var(--tint) }
 .compared tbody tr:last-child td { border-top: 2px solid var(--input) }
 
 /* In a narrow table the names give way, so that every figure stays in sight. */
 .notebook td:first-child { white-space: normal; overflow-wrap: anywhere }
-@media (max-width: 380px) {
+.notebook td:has(> .icon) { padding-inline: 0 }
+@container notebook (max-width: 23.5rem) {
   .notebook :is(th, td) { padding-inline: 0.2rem }
+}
+@container notebook (max-width: 18rem) {
+  .notebook td { font-size: 0.8125rem }
+  .notebook footer button { font-size: 0.875rem }
 }
 
 .sum { display: grid; padding: 0.6rem 0.85rem; border-radius: 0.6rem; background: var(--tint) }

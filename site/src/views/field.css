@@ -26,7 +26,7 @@ li.done::before { content: "✓"; color: var(--gained) }
 li[aria-current] { color: var(--foreground); font-weight: 700 }
 li[aria-current]::before { border: 0; background: var(--primary); color: var(--primary-foreground) }
 
-main { display: grid; grid-template: minmax(0, 1fr) / minmax(0, 1fr) min(27rem, 48%) }
+main { display: grid; grid-template: minmax(0, 1fr) / minmax(0, 1fr) clamp(min(18rem, 52%), 48%, 27rem) }
 
 @media (max-width: 760px) {
   h1 { font-size: 1.1rem }

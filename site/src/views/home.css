@@ -31,6 +31,7 @@ li {
 }
 li svg { width: 100%; aspect-ratio: 16 / 10 }
 li div { display: flex; flex-direction: column; gap: 0.3rem; padding: 0.9rem 1rem 1rem }
+li button { height: auto; padding-block: 0.2rem; line-height: 1.15; white-space: normal }
 li .muted { flex: 1; margin-bottom: 0.4rem }
 .best {
   position: absolute;

@@ -16,12 +16,18 @@ footer button:not(.icon) { padding-inline: 0.4rem }
 ul.nails { display: flex; flex-wrap: wrap; gap: 0.35rem; padding: 0 }
 .nails li { margin: 0 }
 
-@media (max-width: 380px) {
+@container notebook (max-width: 23.5rem) {
   fieldset label { gap: 0.2rem; padding-inline: 0.15rem }
   fieldset strong { font-size: inherit }
-  footer button:not(.icon) { min-width: 0; height: auto; white-space: normal }
-  .nail { flex: 1 }
+  .nail { flex: 2 }
   .extra { flex-wrap: wrap }
   .extra label { flex-basis: 100% }
   .extra button { flex: 1 }
+}
+
+/* Three constants no longer fit side by side. */
+@container notebook (max-width: 20rem) {
+  fieldset { grid-template-columns: 1fr }
+  fieldset label { gap: 0.5rem; padding-inline: 0.5rem }
+  fieldset span { display: flex; flex: 1; justify-content: space-between }
 }

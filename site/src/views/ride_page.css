@@ -1,5 +1,5 @@
-footer button { min-width: 0; padding-inline: 0.6rem; white-space: normal }
+footer button { padding-inline: 0.6rem }
 
-@media (max-width: 380px) {
-  footer button { height: auto; padding-inline: 0.4rem }
+@container notebook (max-width: 23.5rem) {
+  footer button { padding-inline: 0.4rem }
 }
