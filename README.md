@@ -5,7 +5,7 @@ counter on its wheel. It has three courses and no server. It's written in Stet, 
 experimental, and has been tried only in Chromium.
 
     stet run --watch    # serves the page, and prints its address
-    stet test           # the page tests need Chromium, and take ten to fifteen minutes
+    stet test           # the page tests need Chromium, and take about twenty minutes
     stet prove
 
 It fits any window that's at least 320 by 550 pixels, or at least 568 by 320, with a mouse or a touch
@@ -194,8 +194,10 @@ Harbor Kilometer when she goes back to the straight. They check that:
 
 - At 1280 by 800, with the whole course in view, every label on the map is whole and uncovered. On a
   phone, the counter or the legend can still hide one until she moves the map.
-- Every page of the notebook fits a window 320 pixels wide, and keeps each figure with its unit.
-  That's tested with a mouse, and not with a touch screen, whose controls are larger.
+- Nothing scrolls sideways, and no button, choice, figure or step is cut off or has words that run
+  out of its sides. Each figure keeps its unit. That's tried in some 25 windows from the smallest
+  up. A touch screen tries every stage of every course, and a mouse all but the longer courses'
+  calibration and marking.
 - The string that's drawn has the report's length, which is read back only on Harbor Kilometer.
 
 ## Settled limits

@@ -7,7 +7,7 @@ header {
   padding: 0.5rem 1.25rem 0.5rem 0.5rem;
   border-bottom: 1px solid var(--border);
 }
-h1 { flex: 1; font-size: 1.3rem; white-space: nowrap }
+h1 { flex: 1; font-size: 1.3rem }
 
 ol { display: flex; gap: 1.1rem; margin: 0; padding: 0; list-style: none; counter-reset: stage }
 li { display: flex; gap: 0.4rem; align-items: center; margin: 0; color: var(--muted-foreground) }
@@ -32,6 +32,11 @@ main { display: grid; grid-template: minmax(0, 1fr) / minmax(0, 1fr) clamp(min(1
   h1 { font-size: 1.1rem }
   ol { gap: 0.25rem }
   li span { position: absolute; clip-path: inset(50%); width: 1px; overflow: hidden }
+}
+
+@media (max-width: 380px) {
+  header { gap: 0.25rem; padding-right: 0.5rem }
+  h1 { font-size: 1rem }
 }
 
 @media (max-width: 900px) and (orientation: portrait) {
