@@ -8,8 +8,8 @@ experimental, and has been tried only in Chromium.
     stet test           # the page tests need Chromium, and take about twenty minutes
     stet prove
 
-It fits any window that's at least 320 by 550 pixels, or at least 568 by 320, with a mouse or a touch
-screen.
+It fits any window that's at least 320 by 550 pixels, or at least 568 by 320, with a mouse or a
+touch screen.
 
 ## How to use it
 
@@ -190,14 +190,15 @@ These are only tested:
 
 They work two whole days on each course, one along the shortest line and one down the middle. They
 also work days of two or three rides on Harbor Kilometer, one of three on Heron Park, and days on
-Harbor Kilometer when she goes back to the straight. They check that:
+Harbor Kilometer when she goes back to the straight. On a touch screen, they work a day on each
+course, and one of three rides on Harbor Kilometer. They check that:
 
 - At 1280 by 800, with the whole course in view, every label on the map is whole and uncovered. On a
   phone, the counter or the legend can still hide one until she moves the map.
 - Nothing scrolls sideways, and no button, choice, figure or step is cut off or has words that run
-  out of its sides. Each figure keeps its unit. That's tried in some 25 windows from the smallest
-  up. A touch screen tries every stage of every course, and a mouse all but the longer courses'
-  calibration and marking.
+  out of its sides. That's tried in 22 windows, from the smallest up. A touch screen tries every
+  stage of every course, and a mouse all but the longer courses' calibration and marking.
+- On a phone, either way up, the notebook keeps each figure with its unit.
 - The string that's drawn has the report's length, which is read back only on Harbor Kilometer.
 
 ## Settled limits
