@@ -1,5 +1,5 @@
 import test_tabs { BrowserTab, css, wait }
-import ../steps { click_map, number, open_course, reading }
+import ../steps { click_map, number, open_course, reading, rows }
 
 with test_tabs
 
@@ -88,6 +88,29 @@ test "the brake stops her on the way to a target" {
   wait(500ms)
   tab.press("down")
   expect is_still(tab) and 104_000 < reading(tab) < 104_500
+}
+
+test "W pedals to the far nail, and S brakes" {
+  set_time_limit(2m)
+  tab = open_course()
+  tab.key_down("w")
+  wait(7s)
+  tab.key_up("w")
+  expect rows(tab, ".readings") == ["Ride 1 104,000 107,382 3,382"]
+
+  // The spot is 90 m back along the straight, which is over 1,000 counts.
+  click_map(tab, 210.0, 0.0)
+  wait(500ms)
+  tab.press("s")
+  expect is_still(tab) and 107_382 < reading(tab) < 107_882
+}
+
+test "W does nothing while Alt is held" {
+  set_time_limit(2m)
+  tab = open_course()
+  tab.key_down("alt")
+  tab.key_down("w")
+  expect is_still(tab) and reading(tab) == 104_000
 }
 
 test "a touch that's interrupted stops her" {

@@ -235,6 +235,44 @@ test "a trip over the curb isn't held against her if none of that ride is kept" 
   the_map_agrees(tab)
 }
 
+test "riding again goes on from the last ride that counted, and a longer course isn't her best" {
+  set_time_limit(15m)
+  tab = after_riding([:shortest])
+  expect reading(tab) == 122_995
+  tab.click("Add a ride")
+  ride_harbor(tab)
+  expect reading(tab) == 136_400
+  tab.click("Strike out Ride 2")
+  tab.click("Go and recalibrate")
+  expect reading(tab) == 136_400
+  calibrate(tab, "Mark the course")
+  nail_and_pull(tab)
+  expect tab.texts(css(".certificate h2, .length")) == ["Certified: spot on", "1,000.88 m"]
+  tab.click("Ride it again")
+  expect reading(tab) == 122_995
+
+  ride_along(tab, Route.shortest.points())
+  finish_the_day(tab, extra: 200)
+  expect tab.texts(css(".certificate h2")) == ["Certified, but very long"]
+  expect figures(tab, ".length")[0].is_near(1018.7, 0.1)
+  expect tab.texts(css(".ledger div:nth-child(3) > *")) == ["Where you put the finish", "+17.75 m"]
+  expect tab.has_text(css(".advice"), "A course is spot on when it’s no more than 0.3% long.")
+  a_close_up_has_a_way_back(tab)
+  tab.click("Choose a course")
+  expect tab.texts(css(".best")) == ["Certified · best +0.88 m"]
+}
+
+fn a_close_up_has_a_way_back(tab: BrowserTab) {
+  whole = tab.attribute("Map", "viewBox")
+  expect not tab.is_visible("Whole course")
+  tab.click("5 Chapel")
+  wait(3s)
+  expect tab.attribute("Map", "viewBox") != whole
+  tab.click("Whole course")
+  wait(3s)
+  expect tab.attribute("Map", "viewBox") == whole and not tab.is_visible("Whole course")
+}
+
 table Color | in_table: Str          | on_map: Str {
   green     | ".gained"              | ".sign-gained"
   red       | ".lost"                | ".sign-lost"

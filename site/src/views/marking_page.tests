@@ -6,7 +6,7 @@ import ../rules/street { Street }
 import ../steps {
   calibrate, click_map, drawn_points, whole_number, figures_keep_their_units, it_fits_a_phone,
   number, open_course, reading, ride_harbor, ride_along, ride_straight, ride_tightly, rows,
-  nail_and_pull,
+  nail_and_pull, ride_down_the_middle,
 }
 
 with test_tabs
@@ -273,7 +273,7 @@ test "after two rides, the nails go along the kept sections alone" {
 
 fn constants_shown(tab: BrowserTab) -> List<Text> { tab.texts(css("fieldset label")) }
 
-fn afternoon_counts(tab: BrowserTab) -> List<Int> {
+fn counts_listed(tab: BrowserTab) -> List<Int> {
   tab.texts(css(".readings td:nth-child(4)")).map(whole_number)
 }
 
@@ -301,7 +301,7 @@ test "she goes back to the straight, and mends a spoiled ride" {
   tab = open_afternoon()
   ride_straight(tab)
   spoil_the_second_ride(tab)
-  expect afternoon_counts(tab) == [3377, 3600]
+  expect counts_listed(tab) == [3377, 3600]
   (listed, parked) = (rows(tab, ".readings"), reading(tab))
   tab.click("Mark the course")
   expect constants_shown(tab) == ["Morning 11,274", "Average 11,452", "Afternoon 11,629"]
@@ -348,7 +348,7 @@ test "going back by the keyboard keeps her four rides and her choices, but not t
   tab.press("shift+tab")
   expect tab.is_focused("Back to the straight")
   tab.press("enter")
-  expect tab.is_focused("Notebook") and afternoon_counts(tab) == [3377, 3377, 3377, 3377]
+  expect tab.is_focused("Notebook") and counts_listed(tab) == [3377, 3377, 3377, 3377]
   expect tab.is_disabled("Ride straight to the far nail")
   it_fits_a_phone(tab)
 
@@ -389,11 +389,46 @@ test "after two rides, going back leaves her trail as it was" {
   trail = trail_drawn(tab)
   tab.click("Back to the straight")
   ride_straight(tab)
-  expect afternoon_counts(tab) == [3377, 3377, 3377]
+  expect counts_listed(tab) == [3377, 3377, 3377]
   tab.click("Mark the course")
   expect trail.size > 1 and trail_drawn(tab) == trail
   nail_and_pull(tab)
   expect tab.texts(css(".certificate h2")) == ["Certified: spot on"]
   expect tab.texts(css(".certificate .muted")) == ["The rides don’t agree."]
   expect compared.size == 10 and rows(tab, ".compared") == compared
+}
+
+// Works up to marking, and checks the counts of each calibration's two rides on the way.
+fn open_marking(course: Course, morning: Int, afternoon: Int) -> BrowserTab {
+  tab = open_course(title: course.title)
+  for _ in 0..2 { ride_straight(tab) }
+  expect counts_listed(tab) == [morning, morning]
+  tab.click("Go to the start")
+  ride_down_the_middle(tab, course)
+  tab.click("Go and recalibrate")
+  for _ in 0..2 { ride_straight(tab) }
+  expect counts_listed(tab) == [afternoon, afternoon]
+  tab.click("Mark the course")
+  tab
+}
+
+test "Old Town's weather gives its own constants and nails" {
+  set_time_limit(10m)
+  tab = open_marking(:old_town, 3383, 3376)
+  expect constants_shown(tab) == ["Morning 11,277", "Average 11,266", "Afternoon 11,254"]
+  for name in ["500 m marker", "1,000 m marker", "finish"] { tab.click("Nail the {name}") }
+  expect tab.texts(css(".badge")) == ["500 m at 5,639", "1,000 m at 11,278", "Finish at 16,917"]
+}
+
+test "on Heron Park, extra counts may have spaces around them, and Enter drives the nail" {
+  set_time_limit(10m)
+  tab = open_marking(:park, 3381, 3372)
+  expect constants_shown(tab) == ["Morning 11,270", "Average 11,255", "Afternoon 11,240"]
+  tab.type("Extra counts", " 12 ")
+  expect status(tab) == "That’s 5,646 counts, or 501.64 m by your wheel."
+  tab.press("enter")
+  tab.type("Extra counts", "0")
+  for name in ["1,000 m marker", "1,500 m marker", "finish"] { tab.click("Nail the {name}") }
+  expect tab.texts(css(".badge"))
+    == ["500 m at 5,646", "1,000 m at 11,267", "1,500 m at 16,901", "Finish at 22,534"]
 }

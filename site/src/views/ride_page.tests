@@ -84,19 +84,19 @@ test "starting over asks first, and the keys do nothing while it's asking" {
   expect tab.attribute(css(".mini-map circle"), "cx") == start
 }
 
-test "each arrow steers to its own side" {
+test "each arrow steers to its own side, and so do A and D" {
   set_time_limit(2m)
   tab = open_course()
   calibrate(tab, "Go to the start")
-  side = each("left", "right")
-  for (key, time) in [(side, 1s), ("up", 400ms)] {
+  (side, pedal) = each(("left", "up"), ("right", "up"), ("a", "w"), ("d", "w"))
+  for (key, time) in [(side, 1s), (pedal, 400ms)] {
     tab.key_down(key)
     wait(time)
     tab.key_up(key)
   }
 
   // She starts beside the left curb.
-  expect tab.is_visible("Off the course!") == (side == "left")
+  expect tab.is_visible("Off the course!") == (side is "left" | "a")
 }
 
 fn faint_trails(tab: BrowserTab) -> Int { tab.count(css(".trail.faint")) }
@@ -208,4 +208,33 @@ test "the question for a ride that's under way is true until she answers, even a
   tab.click("Back to the start")
   tab.click("Ride 1’s readings")
   expect tab.texts(css(".sum strong")) == kept and tab.count(css(".rides li")) == 1
+}
+
+test "partway through a second ride, each question says what would go, and Cancel keeps it" {
+  set_time_limit(10m)
+  tab = open_course()
+  calibrate(tab, "Go to the start")
+  ride_along(tab, Route.shortest.points())
+  tab.click("Add a ride")
+  ride_along(tab, Route.shortest.points()[..60])
+  stopped = reading(tab)
+  for (button, question, detail) in [
+    (
+      "Go and recalibrate",
+      "Drop ride 2?",
+      "It isn’t finished, so none of its sections will count.",
+    ),
+    (
+      "Start over",
+      "Start ride 2 over?",
+      "You’ll keep the morning’s calibration, and what you rode before.",
+    ),
+    ("All courses", "Leave this course?", "Your readings will be lost."),
+  ] {
+    tab.click(button)
+    expect tab.texts(css("dialog :is(h2, p)")) == [question, detail]
+    tab.click("Cancel")
+    wait(1s)
+    expect tab.texts(css(".eyebrow")) == ["Ride 2"] and reading(tab) == stopped
+  }
 }
