@@ -10,7 +10,7 @@ pub view Dashboard(reading: Int) {
     <div class="counter" role="img" aria-label="The counter reads {reading}">
       for i, digit in reading.zero_pad(6).bytes key i { <span>{Char(digit)}</span> }
     </div>
-    if not session.day.ride.is_finished {
+    if session.day.is_in_the_saddle() {
       <p class="celsius">
         <Icon name={icons.thermometer_sun}/>"{session.day.ride.celsius().to_fixed(0)} °C"
       </p>

@@ -76,10 +76,10 @@ pub view FieldMap() {
       <Scenery course={@site} daytime={session.day.daytime().round_to(1)}/>
       if not session.day.is_calibrating() { <Checkpoints road={@road}/> }
       <CrossLine road={@road} progress={0.0}/>
-      if @stage is not (:marking | :debrief) { <CrossLine road={@road} progress={@road.end()}/> }
+      if not session.day.is_on_foot() { <CrossLine road={@road} progress={@road.end()}/> }
       if @stage == :riding {
         <FinishedTrails rides={session.day.rides} latest_number={session.day.latest_ride_number()}/>
-      } else if @stage is :marking | :debrief {
+      } else if session.day.is_on_foot() {
         <KeptTrail rides={session.day.rides}/>
       }
       <Nails/>
@@ -103,7 +103,7 @@ pub view FieldMap() {
 
 // While a marker is being placed, the counter shows what it read there on that section's ride.
 fn reading() -> Int? {
-  if session.day.stage is not (:marking | :debrief) { return session.day.ride.counter.reading() }
+  if not session.day.is_on_foot() { return session.day.ride.counter.reading() }
   if placing.point is none { return none }
   session.day.rides.comparison().locate(try placing.counts).reading
 }

@@ -38,9 +38,10 @@ data Workings { method: Method, morning: List<Logbook>, afternoon: List<Logbook>
 pub type Survey {
   pub readonly course: Course,
   pub readonly stage: Stage = :morning,
-  // The street that she's on, and her latest ride along it. From marking on, they're the course's
-  // again.
+  // The street that she's on.
   pub readonly road: Street,
+  // The ride that the bicycle was last lined up for, which has the counter as it now stands. She
+  // marks on foot, so from then on the bicycle stays where she left it on the straight.
   pub readonly ride: Ride,
   // The rides of the course that count. Nothing is marked or judged by any other.
   pub readonly rides: Rides = Rides([]),
@@ -49,8 +50,6 @@ pub type Survey {
   pub readonly method: Method = Method {},
   pub readonly nails: List<Nail> = [],
   is_outward: Bool = true,
-  // Where the counter stood when she last left the straight to mark.
-  parked_reading: Size = 0,
   // There's one of these for each nail.
   nailed_with: ProofOnly<List<Workings>> = proof_only([]),
 }
@@ -66,7 +65,9 @@ pub type Survey {
       }
     ),
   )
-  claim @ride.is_on(@road)
+  claim @ride.is_on(
+    if @stage is :marking | :debrief { Street(courses.straight_plan(@is_outward)) } else { @road }
+  )
   // Each stage has the work of those before it.
   claim if @stage != :morning { @morning.size >= fewest_calibration_rides }
   claim every ride in @rides.all { ride.is_on(Street(@course.plan())) }
@@ -75,16 +76,14 @@ pub type Survey {
     not @rides.all.is_empty()
   }
   claim if @stage is :marking | :debrief {
-    @ride.is_finished and @afternoon.size >= fewest_calibration_rides
+    @afternoon.size >= fewest_calibration_rides
   } else {
     @nails.is_empty()
   }
   claim @afternoon.size <= 4
   // The counter never goes back over an afternoon ride that's listed, however she comes and goes.
   claim if @stage is :morning | :riding { @afternoon.is_empty() }
-  claim every listed in @afternoon {
-    listed.latest() <= (if @stage == :afternoon { @ride.logbook.latest() } else { @parked_reading })
-  }
+  claim every listed in @afternoon { listed.latest() <= @ride.logbook.latest() }
   claim if @stage == :debrief { @nails.last()?.meters == @course.meters }
   // The nails are the course's markers in turn, and each is somewhere on the kept sections.
   claim every i, nail in @nails {
@@ -112,6 +111,11 @@ fn calibration_ride(road: Street, reading: Size, celsius: F64) -> Ride {
 
 pub fn Survey.is_calibrating(self) -> Bool { @stage is :morning | :afternoon }
 
+pub fn Survey.is_on_foot(self) -> Bool { @stage is :marking | :debrief }
+
+// Whether she's at the start of a ride or partway along it, on the straight or on the course.
+pub fn Survey.is_in_the_saddle(self) -> Bool { not @is_on_foot() and not @ride.is_finished }
+
 // Whether there are readings that haven't yet led to a report.
 pub fn Survey.is_under_way(self) -> Bool { not @morning.is_empty() and @stage != :debrief }
 
@@ -130,7 +134,7 @@ pub fn Survey.can_ride(self) -> Bool {
   if @is_calibrating() {
     @calibration_rides().size < most_calibration_rides
   } else {
-    not @ride.is_finished
+    @is_in_the_saddle()
   }
 }
 
@@ -141,7 +145,7 @@ pub fn Survey.advance(edit self, steering: Steering, seconds: F64) -> Bool {
   // A calibration ride is written on its own stage's page, and a finished course ride is final.
   claim @stage == :morning or @morning == old @morning
   claim @stage == :afternoon or @afternoon == old @afternoon
-  claim if old (@ride.is_finished and @stage is not (:morning | :afternoon)) {
+  claim if old (@stage is :marking | :debrief or (@stage == :riding and @ride.is_finished)) {
     identical(self, old self)
   }
 
@@ -163,9 +167,9 @@ pub fn Survey.advance(edit self, steering: Steering, seconds: F64) -> Bool {
   if @stage == :riding {
     @rides.add(@ride)
   } else {
-    edit rides = if @stage == :morning { @morning } else { @afternoon }
-    rides.push(@ride.logbook)
-    @line_up_on_straight(@stage, not @is_outward, @ride.counter.reading())
+    edit listed = if @stage == :morning { @morning } else { @afternoon }
+    listed.push(@ride.logbook)
+    @line_up_on_straight(@stage, not @is_outward)
   }
 
   false
@@ -190,26 +194,25 @@ pub fn Survey.strike_out(edit self, index: Size) {
 
   if @can_strike_course_ride() and index < @rides.all.size { @rides.remove(index) }
   if not @is_calibrating() { return }
-  edit rides = if @stage == :morning { @morning } else { @afternoon }
-  if index < rides.size { _ = rides.remove(index) }
+  edit listed = if @stage == :morning { @morning } else { @afternoon }
+  if index < listed.size { _ = listed.remove(index) }
 }
 
-fn Survey.line_up_on_straight(edit self, stage: Stage, is_outward: Bool, reading: Size) {
+fn Survey.line_up_on_straight(edit self, stage: Stage, is_outward: Bool) {
   proved require stage is :morning | :afternoon
   proved require stage == @stage
     or (stage == :afternoon and @stage is :riding | :marking and not @rides.all.is_empty())
   proved require @nails.is_empty()
-  proved require every listed in @afternoon { listed.latest() <= reading }
 
   @stage = stage
   celsius = if @stage == :morning { @course.morning_celsius } else { @course.afternoon_celsius }
   @is_outward = is_outward
   @road = Street(courses.straight_plan(is_outward))
-  @ride = calibration_ride(@road, reading, celsius)
+  @ride = calibration_ride(@road, @ride.counter.reading(), celsius)
 }
 
 // She starts where the line does, so that a perfect ride is possible.
-fn Survey.line_up_on_course(edit self, take earlier: Rides) {
+fn Survey.line_up_on_course(edit self, take earlier: Rides, reading: Size) {
   proved require @morning.size >= fewest_calibration_rides and earlier.all.size < most_course_rides
   proved require every ride in earlier.all { ride.is_on(Street(@course.plan())) }
 
@@ -227,7 +230,7 @@ fn Survey.line_up_on_course(edit self, take earlier: Rides) {
     top_speed: course_speed,
   }
 
-  @ride = Ride(@road, start.offset, @ride.counter.reading(), conditions)
+  @ride = Ride(@road, start.offset, reading, conditions)
 }
 
 pub fn Survey.can_add_ride(self) -> Bool {
@@ -242,12 +245,12 @@ pub fn Survey.add_ride(edit self) {
     identical(self, old self)
   }
 
-  if @can_add_ride() { @line_up_on_course(@rides) }
+  if @can_add_ride() { @line_up_on_course(@rides, @ride.counter.reading()) }
 }
 
 // Of her rides of the course, this is the one that's under way, or else the last that still counts.
 pub fn Survey.latest_ride_number(self) -> Int {
-  if @ride.is_finished { @rides.all.size } else { @rides.all.size + 1 }
+  if @is_in_the_saddle() { @rides.all.size + 1 } else { @rides.all.size }
 }
 
 // The total of the finished ride that starting over would drop, if it would drop one.
@@ -278,7 +281,7 @@ pub fn Survey.start_over(edit self) {
   }
 
   if @stage != :riding { return }
-  @line_up_on_course(Rides(@rides.all[..@latest_ride_number() - 1]))
+  @line_up_on_course(Rides(@rides.all[..@latest_ride_number() - 1]), @ride.counter.reading())
 }
 
 // Whether a new ride has begun on the same day, with the counter where it stood.
@@ -298,7 +301,14 @@ pub fn Survey.ride_again(edit self) {
     @stage == :riding and @ride.counts() == 0 and @afternoon.is_empty() and @rides.all.is_empty()
   }
 
-  if @stage != :morning { @line_up_on_course(Rides([])) }
+  // This is the one time that the counter is wound back: to the end of the last ride that counted.
+  claim if old @stage is :marking | :debrief {
+    @ride.counter.reading() == (old @rides.all).last()?.logbook.latest()
+  }
+
+  if @stage == :morning { return }
+  from = if @is_on_foot() { @rides.all[@rides.all.size - 1].counter } else { @ride.counter }
+  @line_up_on_course(Rides([]), from.reading())
 }
 
 pub fn Survey.can_go_on(self) -> Bool {
@@ -320,23 +330,18 @@ pub fn Survey.go_on(edit self) {
 
   claim @course == old @course and @morning == old @morning and @nails == old @nails
   claim if @stage != :riding { @afternoon == old @afternoon }
-  claim @method == old @method
-  claim if old @stage == :afternoon and @stage == :marking {
-    @parked_reading == old @ride.counter.reading()
-  }
+  claim @method == old @method and @ride.counter.reading() == old @ride.counter.reading()
 
   // The rides that she marks, and that are judged, are those that she finished.
   claim if old @stage != :morning { identical(@rides, old @rides) }
 
   if not @can_go_on() { return }
   match @stage {
-    :morning => @line_up_on_course(Rides([]))
-    :riding => @line_up_on_straight(:afternoon, true, @ride.counter.reading())
+    :morning => @line_up_on_course(Rides([]), @ride.counter.reading())
+    :riding => @line_up_on_straight(:afternoon, true)
     :afternoon => {
       @stage = :marking
-      @parked_reading = @ride.counter.reading()
       @road = Street(@course.plan())
-      @ride = @rides.all.last() else panic("the course was never ridden")
     }
     :marking | :debrief => @stage = :debrief
   }
@@ -350,7 +355,7 @@ pub fn Survey.go_back(edit self) {
   claim if old (@stage == :marking and @nails.size == 0) {
     @stage == :afternoon
       and not @ride.is_finished
-      and @ride.logbook.readings == [old @parked_reading]
+      and @ride.logbook.readings == [old @ride.counter.reading()]
   } else {
     identical(self, old self)
   }
@@ -358,7 +363,7 @@ pub fn Survey.go_back(edit self) {
   claim identical(@rides, old @rides) and @morning == old @morning and @afternoon == old @afternoon
   claim @course == old @course and @method == old @method and @nails == old @nails
 
-  if @can_go_back() { @line_up_on_straight(:afternoon, true, @parked_reading) }
+  if @can_go_back() { @line_up_on_straight(:afternoon, true) }
 }
 
 pub fn constant_of(rides: [Logbook]) -> Int? {

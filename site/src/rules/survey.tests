@@ -57,7 +57,7 @@ test "she starts where the line does, and can't go on until she's ridden the cou
 
 test "markers go in order, and within the ride" {
   var survey = survey_at(:marking)
-  for counts in [0, -5, 2820, 2820, 2000, survey.ride.counts() + 1, 5639] {
+  for counts in [0, -5, 2820, 2820, 2000, survey.rides.all[0].counts() + 1, 5639] {
     survey.place_marker(counts)
   }
 
@@ -343,6 +343,13 @@ test "starting over drops the latest ride that still counts" {
   reading = survey.ride.counter.reading()
   survey.start_over()
   expect first_readings(survey) == [110_764] and survey.ride.logbook.readings == [reading]
+}
+
+test "on foot, she can't ride, and it's still the afternoon" {
+  before = survey_at(each(Stage.marking, Stage.debrief))
+  var survey = copy before
+  expect not survey.advance(:by_hand(true, :straight), 1.0) and survey.ride.now == before.ride.now
+  expect not survey.is_in_the_saddle() and survey.daytime() == 1.0
 }
 
 test "every ride meets the same weather" {

@@ -40,7 +40,7 @@ pub live view_box = @shown.view_box(@size)
 pub live meters_per_pixel = 1.0 / @shown.scale
 pub live is_close_up = not is_following() and @subject != :whole_course
 
-pub fn is_following() -> Bool { not session.day.ride.is_finished }
+pub fn is_following() -> Bool { session.day.is_in_the_saddle() }
 
 fn following_bike() -> Camera {
   bike = session.day.ride.bike
