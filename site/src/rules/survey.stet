@@ -175,17 +175,27 @@ pub fn Survey.advance(edit self, steering: Steering, seconds: F64) -> Bool {
   false
 }
 
-// One finished ride of the course has to be left.
-pub fn Survey.can_strike_course_ride(self) -> Bool { @stage == :riding and @rides.all.size > 1 }
-
-pub fn Survey.strike_out(edit self, index: Size) {
+pub fn Survey.strike_calibration_ride(edit self, index: Size) {
   claim if @stage == :morning and index < old @morning.size {
     identical(self, Survey { ..old self, morning: @morning })
       and @morning == (old @morning).without(index)
   } else if @stage == :afternoon and index < old @afternoon.size {
     identical(self, Survey { ..old self, afternoon: @afternoon })
       and @afternoon == (old @afternoon).without(index)
-  } else if @stage == :riding and index < old @rides.all.size and old @rides.all.size >= 2 {
+  } else {
+    identical(self, old self)
+  }
+
+  if not @is_calibrating() { return }
+  edit listed = if @stage == :morning { @morning } else { @afternoon }
+  if index < listed.size { _ = listed.remove(index) }
+}
+
+// One finished ride of the course has to be left.
+pub fn Survey.can_strike_course_ride(self) -> Bool { @stage == :riding and @rides.all.size > 1 }
+
+pub fn Survey.strike_course_ride(edit self, index: Size) {
+  claim if @stage == :riding and index < old @rides.all.size and old @rides.all.size >= 2 {
     identical(self, Survey { ..old self, rides: @rides })
       and identical(@rides.all, (old @rides.all).without(index))
   } else {
@@ -193,9 +203,6 @@ pub fn Survey.strike_out(edit self, index: Size) {
   }
 
   if @can_strike_course_ride() and index < @rides.all.size { @rides.remove(index) }
-  if not @is_calibrating() { return }
-  edit listed = if @stage == :morning { @morning } else { @afternoon }
-  if index < listed.size { _ = listed.remove(index) }
 }
 
 fn Survey.line_up_on_straight(edit self, stage: Stage, is_outward: Bool) {

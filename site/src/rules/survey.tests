@@ -37,7 +37,7 @@ test "calibration takes two rides, and stops at four" {
   expect survey.stage == :morning
   for _ in 0..5 { ride_out(edit survey) }
   expect survey.morning.map(Logbook.whole_ride) == [3382, 3382, 3382, 3382]
-  survey.strike_out(1)
+  survey.strike_calibration_ride(1)
   expect survey.morning.map(Logbook.first) == [104_000, 110_764, 114_146] and survey.can_ride()
 }
 
@@ -150,6 +150,12 @@ test "every course can be certified with the keys alone, without adding counts" 
   expect found.verdict == :spot_on and found.bends.all(bend => bend.off_limits == 0)
 }
 
+// Whichever doesn't belong to the present stage has to do nothing.
+fn strike_either_kind(edit survey: Survey, index: Size) {
+  survey.strike_calibration_ride(index)
+  survey.strike_course_ride(index)
+}
+
 type Step =
   | ride
   | wander(i8, i8)
@@ -171,7 +177,7 @@ test "no order of steps breaks the day" (stage: Stage, steps: List<Step>) {
       :wander(x, y) => _ = survey.advance(:toward(vec2(F64(x), F64(y))), 1.0)
       :go_on => survey.go_on()
       :go_back => survey.go_back()
-      :strike(index) => survey.strike_out(index)
+      :strike(index) => strike_either_kind(edit survey, index)
       :place(counts) => survey.place_marker(counts)
       :pull_up => survey.pull_up_marker()
       :ride_again => survey.ride_again()
@@ -218,7 +224,7 @@ test "the rides that count are those that she finished, and didn't drop or strik
       }
       :strike(any_index) => {
         index = any_index % 4
-        survey.strike_out(index)
+        strike_either_kind(edit survey, index)
         if counted.size > 1 and index < counted.size { _ = counted.remove(index) }
       }
     }
@@ -299,7 +305,7 @@ test "a ride that's struck out counts for nothing, and the others keep their rea
   (routes, index) = each(([c, a, b], 0), ([a, c, b], 1), ([a, b, c], 2))
   var survey = after_riding(routes)
   (starts, reading) = (first_readings(survey), survey.ride.counter.reading())
-  survey.strike_out(index)
+  survey.strike_course_ride(index)
   expect first_readings(survey) == starts[..index] + starts[index + 1..] and survey.can_add_ride()
   work_until(:debrief, edit survey)
   expect survey.afternoon[0].first() == reading
@@ -308,12 +314,12 @@ test "a ride that's struck out counts for nothing, and the others keep their rea
 
 test "the last finished ride can't be struck out, nor can any once she recalibrates" {
   var survey = after_riding([a])
-  survey.strike_out(0)
+  survey.strike_course_ride(0)
   survey.add_ride()
-  survey.strike_out(0)
+  survey.strike_course_ride(0)
   follow(b.points(), edit survey)
   survey.go_on()
-  survey.strike_out(0)
+  survey.strike_course_ride(0)
   expect first_readings(survey) == [110_764, 123_061]
 }
 
@@ -339,7 +345,7 @@ test "a ride that's dropped halfway counts for nothing, and the counter runs on"
 
 test "starting over drops the latest ride that still counts" {
   var survey = after_riding([a, b, c])
-  survey.strike_out(2)
+  survey.strike_course_ride(2)
   reading = survey.ride.counter.reading()
   survey.start_over()
   expect first_readings(survey) == [110_764] and survey.ride.logbook.readings == [reading]
@@ -409,7 +415,7 @@ test "she can go back, strike out a spoiled ride and ride it again" {
   survey.go_back()
   expect survey.stage == :afternoon
   expect afternoon_readings(survey) == [(122_994, 126_371), (126_371, 129_971)]
-  survey.strike_out(1)
+  survey.strike_calibration_ride(1)
   survey.go_on()
   expect survey.stage == :afternoon
   ride_out(edit survey)
@@ -426,7 +432,7 @@ test "a spoiled ride counts until it's struck out, which can be on a second trip
   expect constant_of(survey.afternoon) == 11_505 and survey.constants()?.plain == 11_390
   expect survey.counts_due() == 2851
   survey.go_back()
-  survey.strike_out(1)
+  survey.strike_calibration_ride(1)
   survey.go_on()
   expect_a_mended_day(survey)
 }
@@ -452,7 +458,7 @@ test "going back allows no fifth afternoon ride until one is struck out" {
   survey.go_back()
   ride_out(edit survey)
   expect survey.afternoon == listed and not survey.can_ride()
-  survey.strike_out(0)
+  survey.strike_calibration_ride(0)
   ride_out(edit survey)
   expect survey.afternoon.size == 4 and survey.afternoon[3].first() == listed[3].latest()
 }
@@ -487,7 +493,7 @@ test "she can't go back while any nail is in" {
 test "back on the straight, the counter runs on from rides that were struck out or left halfway" {
   var survey = survey_at(:afternoon)
   for _ in 0..3 { ride_out(edit survey) }
-  survey.strike_out(2)
+  survey.strike_calibration_ride(2)
   _ = survey.advance(:by_hand(true, :straight), 1.0)
   reading = survey.ride.counter.reading()
   expect reading > survey.afternoon[1].latest() + 3377
@@ -517,7 +523,7 @@ test "however she comes and goes, only the afternoon's list changes" (steps: Tri
       :some_way => _ = survey.advance(:by_hand(true, :straight), 0.2)
       :strike(any_index) => {
         index = any_index % 5
-        survey.strike_out(index)
+        strike_either_kind(edit survey, index)
         if not is_marking and index < listed.size { _ = listed.remove(index) }
       }
       :go_on => if not is_marking {

@@ -46,15 +46,16 @@ task guard_the_readings {
 
 // Returns false if the bicycle has come to rest.
 pub fn advance(steering: Steering, seconds: F64) -> Bool {
-  rides = @day.calibration_rides().size
+  listed = @day.calibration_rides().size
   is_moving = @day.advance(steering, seconds)
 
   // A key that's still down at the end of a ride mustn't start the next one.
-  if @day.calibration_rides().size != rides or not @day.can_ride() { handlebars.let_go() }
+  if @day.calibration_rides().size != listed or not @day.can_ride() { handlebars.let_go() }
   is_moving
 }
 
-pub fn strike_out(index: Size) { @day.strike_out(index) }
+pub fn strike_calibration_ride(index: Size) { @day.strike_calibration_ride(index) }
+pub fn strike_course_ride(index: Size) { @day.strike_course_ride(index) }
 pub fn choose(method: Method) { @day.choose(method) }
 pub fn place_marker(counts: Int) { @day.place_marker(counts) }
 pub fn pull_up_marker() { @day.pull_up_marker() }

@@ -31,7 +31,7 @@ pub view CalibrationPage() {
     entries={entries(@rides)}
     empty="No rides yet."
     can_strike={true}
-    on.strike={session.strike_out(value)}
+    on.strike={session.strike_calibration_ride(value)}
   />
   <Constant rides={@rides}/>
   <footer>

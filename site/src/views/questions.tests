@@ -45,7 +45,7 @@ test "whatever she has done, starting over drops just the finished ride that it 
         the_question_is_true(day)
         ride_out(edit day)
       }
-      :strike(index) => day.strike_out(index % 3)
+      :strike(index) => day.strike_course_ride(index % 3)
       :start_over => day.start_over()
     }
 

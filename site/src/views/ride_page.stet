@@ -37,7 +37,7 @@ pub view RidePage() {
       logbooks={@logbooks}
       bends={@bends}
       can_strike={session.day.can_strike_course_ride()}
-      on.strike={session.strike_out(value)}
+      on.strike={session.strike_course_ride(value)}
     />
   }
   <footer>
