@@ -1,6 +1,4 @@
-// The survey that's under way.
-import router
-import widgets/dialog
+// The survey that's under way. Nothing here asks before it drops her work: views/questions does.
 import ../rules/bike { Steering }
 import ../rules/calibration { Method }
 import ../rules/courses { Course }
@@ -21,27 +19,9 @@ pub fn begin(course: Course) {
   arrive()
 }
 
-// Stops the bicycle, and asks before some work is thrown away.
-pub fn confirm(question: Str, detail: Str, accept: Str) -> Bool {
-  handlebars.let_go()
-  await dialog.confirm(question, detail: detail, accept: accept, is_destructive: true)
-}
-
 pub fn leave() {
-  if @day.is_under_way()
-      and not await confirm("Leave this course?", "Your readings will be lost.", "Leave") {
-    return
-  }
-
   @is_open = false
   handlebars.let_go()
-}
-
-// The day isn't saved, so the browser has to ask too.
-task guard_the_readings {
-  run while @is_open and @day.is_under_way()
-
-  await router.ask_before_leaving("Leave this course? Your readings will be lost.")
 }
 
 // Returns false if the bicycle has come to rest.

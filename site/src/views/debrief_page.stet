@@ -9,6 +9,7 @@ import ./bends_table { BendsTable }
 import ./compared_rides { ComparedRides }
 import ./figures { marker_name, meters, signed_meters }
 import ./prose { Prose }
+import ./questions
 import ./sections { FinishedRides }
 
 pub view DebriefPage(report: Report) {
@@ -46,7 +47,7 @@ pub view DebriefPage(report: Report) {
     <FinishedRides logbooks={compared.logbooks} bends={bends}/>
   }
   <footer>
-    <button on.click={await session.leave()}>"Choose a course"</button>
+    <button on.click={await questions.leave()}>"Choose a course"</button>
     <button class="primary" on.click={session.ride_again()}>"Ride it again"</button>
   </footer>
 }

@@ -4,11 +4,12 @@ import ../map/field_map { FieldMap }
 import ../rules/survey { Stage }
 import ../state/session
 import ./notebook { Notebook }
+import ./questions
 
 pub view Field() {
   <div class="field">
     <header>
-      <button class="ghost icon" aria-label="All courses" on.click={await session.leave()}>
+      <button class="ghost icon" aria-label="All courses" on.click={await questions.leave()}>
         <Icon name={icons.arrow_left}/>
       </button>
       <h1>{session.day.course.title}</h1>

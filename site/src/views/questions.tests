@@ -15,7 +15,7 @@ fn logbooks(day: Survey) -> List<Logbook> { day.rides.all.map(ride => ride.logbo
 fn the_question_is_true(day: Survey) {
   var after = copy day
   after.start_over()
-  (question, detail) = before_starting_over(day)
+  question = before_starting_over(day)
   var gone = List<Text>()
   for i, logbook in logbooks(day) {
     if logbooks(after).has(logbook) { continue }
@@ -23,10 +23,10 @@ fn the_question_is_true(day: Survey) {
     gone.push("Ride {i + 1} is finished, with {counts.with_commas()} counts, and will be dropped")
   }
 
-  expect gone.all(words => detail.contains(words))
+  expect gone.all(words => question.detail.contains(words))
   if gone.is_empty() {
     which = if day.rides.all.is_empty() { "this ride" } else { "ride {day.rides.all.size + 1}" }
-    expect question == "Start {which} over?" and detail.starts_with("You’ll keep")
+    expect question.title == "Start {which} over?" and question.detail.starts_with("You’ll keep")
   }
 }
 

@@ -1,6 +1,5 @@
 // The notebook's page for the ride along the course.
 import ../rules/comparison { Comparison }
-import ../state/handlebars
 import ../state/session
 import ./compared_rides { ComparedRides }
 import ./prose { Prose }
@@ -41,14 +40,14 @@ pub view RidePage() {
     />
   }
   <footer>
-    <button on.click={await start_over()}>"Start over"</button>
+    <button on.click={await questions.start_over()}>"Start over"</button>
     <button disabled={not session.day.can_add_ride()} on.click={session.add_ride()}>
       "Add a ride"
     </button>
     <button
       class.primary={@is_finished}
       disabled={not session.day.can_go_on()}
-      on.click={await recalibrate()}
+      on.click={await questions.recalibrate()}
     >
       "Go and recalibrate"
     </button>
@@ -85,33 +84,4 @@ view Brief() {
       <Prose text="Brush a curb or the cones, and you’ll follow them at the legal 30 cm. Steer hard beyond them, and you’ll go over."/>
     </li>
   </ul>
-}
-
-fn start_over() {
-  (question, detail) = questions.before_starting_over(session.day)
-
-  // A ride that's asked about as under way mustn't finish before she answers.
-  handlebars.pause()
-  if await session.confirm(question, detail, "Back to the start") {
-    session.start_over()
-  } else {
-    handlebars.resume()
-  }
-}
-
-fn recalibrate() {
-  if not session.day.ride.is_finished {
-    if not await session.confirm(
-      "Drop ride {session.day.latest_ride_number()}?",
-      "It isn’t finished, so none of its sections will count.",
-      "Drop it and recalibrate",
-    ) {
-      return
-    }
-
-    // The bicycle may have coasted to the end while she was asked.
-    session.start_over()
-  }
-
-  session.go_on()
 }
