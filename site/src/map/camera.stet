@@ -9,8 +9,9 @@ const most_scale = 60.0
 // The labels around a course need this part of the frame.
 const label_room = 0.24
 
-// No part of the bicycle is this many pixels from its front hub, whichever way it points.
-const bicycle_reach = 38.0
+// The camera keeps the front hub this many pixels inside the clearing. That's a little more than
+// the bicycle needs: as rider.stet draws it, no part is over 35.5 pixels from the hub.
+const hub_margin = 38.0
 
 // The scale is in pixels to the meter.
 pub data Camera { center: Point, scale: F64 }
@@ -59,7 +60,8 @@ pub fn following(rider: Point, ahead: Point, zoom: F64, size: Point) -> Camera {
 pub fn Camera.showing(self, hub: Point, clearing: (Point, Point), size: Point) -> Camera {
   claim identical(result.scale, @scale)
 
-  // The bicycle that rider.stet draws ends 35.5 pixels from its hub.
+  // The 36 is the bicycle's 35.5 pixels, rounded up. It's under `hub_margin`, since floats round,
+  // and doesn't come from it, so that one slip can't change both the code and its claim.
   claim if 0.1 <= @scale <= 1000.0
       and @center.x.abs() <= 1e5
       and @center.y.abs() <= 1e5
@@ -81,13 +83,14 @@ pub fn Camera.showing(self, hub: Point, clearing: (Point, Point), size: Point) -
   Camera { center, scale: @scale }
 }
 
+// The 76 pixels are `hub_margin` on each side of the hub, and are written out for the same reason.
 spec fn has_room(low: F64, high: F64, size: F64) -> Bool {
   0.0 <= low <= high <= size <= 1e5 and high - low >= 76.0
 }
 
 // This is along one axis, with `low` and `high` in pixels from the middle of the frame.
 fn center_showing(center: F64, scale: F64, hub: F64, low: F64, high: F64) -> F64 {
-  margin = min(bicycle_reach, (high - low) / 2.0)
+  margin = min(hub_margin, (high - low) / 2.0)
   min(max(center, hub - (high - margin) / scale), hub - (low + margin) / scale)
 }
 

@@ -12,8 +12,10 @@ import ./street { Place, Street }
 import ./tape
 import ./taut_line { TautLine }
 
-pub const fewest_calibration_rides = 2
-pub const most_calibration_rides = 4
+// The claims give these three again as bare numbers, so that one slip can't change both a limit
+// and the claim about it.
+const fewest_calibration_rides = 2
+const most_calibration_rides = 4
 const most_course_rides = 3
 
 const first_reading = 104_000
@@ -68,19 +70,17 @@ pub type Survey {
   claim @ride.is_on(
     if @stage is :marking | :debrief { Street(courses.straight_plan(@is_outward)) } else { @road }
   )
-  // Each stage has the work of those before it.
-  claim if @stage != :morning { @morning.size >= fewest_calibration_rides }
   claim every ride in @rides.all { ride.is_on(Street(@course.plan())) }
+  // There are at most three rides of the course, with any that's under way, and four of the
+  // afternoon's.
   claim @rides.all.size + (if @stage == :riding and not @ride.is_finished { 1 } else { 0 }) <= 3
+  claim @afternoon.size <= 4
+  // Each stage has the work of those before it: two rides for a calibration, and one of the course.
+  claim if @stage != :morning { @morning.size >= 2 }
   claim if @stage is :afternoon | :marking | :debrief or (@stage == :riding and @ride.is_finished) {
     not @rides.all.is_empty()
   }
-  claim if @stage is :marking | :debrief {
-    @afternoon.size >= fewest_calibration_rides
-  } else {
-    @nails.is_empty()
-  }
-  claim @afternoon.size <= 4
+  claim if @stage is :marking | :debrief { @afternoon.size >= 2 } else { @nails.is_empty() }
   // The counter never goes back over an afternoon ride that's listed, however she comes and goes.
   claim if @stage is :morning | :riding { @afternoon.is_empty() }
   claim every listed in @afternoon { listed.latest() <= @ride.logbook.latest() }
@@ -270,21 +270,21 @@ pub fn Survey.counts_to_drop(self) -> Int? {
 
 // Drops her latest ride of the course, finished or not, and begins it again.
 pub fn Survey.start_over(edit self) {
+  // The new ride takes the number of the one that it replaces.
   claim if old @stage == :riding {
-    @is_back_at_start(old self)
-      and identical(@rides.all, old @rides.all[..@latest_ride_number() - 1])
+    @is_back_at_start(old self) and old @latest_ride_number() == @rides.all.size + 1
   } else {
     identical(self, old self)
   }
 
-  // No finished ride is lost but the one whose number and counts she can be told beforehand.
-  spec index = old @latest_ride_number() - 1
+  // No finished ride is lost but the last, whose number and counts she can be told beforehand.
+  spec before = old @rides.all
   claim if old @counts_to_drop() is some(counts) {
-    identical(@rides.all, (old @rides.all).without(index))
-      and counts
-        == (old @rides.all)[index].logbook.latest() - (old @rides.all)[index].logbook.first()
+    before.last() is some(dropped)
+      and identical(@rides.all, before[..before.size - 1])
+      and counts == dropped.logbook.latest() - dropped.logbook.first()
   } else {
-    identical(@rides.all, old @rides.all)
+    identical(@rides.all, before)
   }
 
   if @stage != :riding { return }
