@@ -102,9 +102,6 @@ h1, h2, h3, p { margin: 0 }
   white-space: normal;
 }
 
-.compared td:has(.kept) { background: var(--tint) }
-.compared tbody tr:last-child td { border-top: 2px solid var(--input) }
-
 /* In a narrow table the names give way, so that every figure stays in sight. */
 .notebook td:first-child { white-space: normal; overflow-wrap: anywhere }
 .notebook td:has(> .icon) { padding-inline: 0 }

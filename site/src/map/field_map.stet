@@ -29,7 +29,7 @@ pub view FieldMap() {
   live site = if session.day.is_calibrating() { none } else { some(session.day.course) }
   live stage = session.day.stage
   live on_street = street_labels(@road, @stage)
-  live shown = @on_street + nail_labels()
+  live all_labels = @on_street + nail_labels()
 
   task measure {
     await page.watch_rect("#map", found => {
@@ -84,15 +84,15 @@ pub view FieldMap() {
       }
       <Nails/>
       if session.report is some(report) {
-        <PulledLine report={report} road={@road} rides={session.day.rides} others={@shown}/>
+        <PulledLine report={report} road={@road} rides={session.day.rides} others={@all_labels}/>
       } else {
-        <Signs road={@road} shown={@shown}/>
+        <Signs road={@road} shown={@all_labels}/>
       }
       if viewport.is_following() { <Rider hovered={@hovered}/> }
       <Pin/>
     </svg>
     <div class="instruments">
-      if reading() is some(shown) { <Dashboard reading={shown}/> }
+      if counter_reading() is some(reading) { <Dashboard reading={reading}/> }
       if session.day.stage == :riding and session.day.can_ride() { <MiniMap road={@road}/> }
     </div>
     if session.report is some(report) { <Legend report={report}/> }
@@ -102,7 +102,7 @@ pub view FieldMap() {
 }
 
 // While a marker is being placed, the counter shows what it read there on that section's ride.
-fn reading() -> Int? {
+fn counter_reading() -> Int? {
   if not session.day.is_on_foot() { return session.day.ride.counter.reading() }
   if placing.point is none { return none }
   session.day.rides.comparison().locate(try placing.counts).reading

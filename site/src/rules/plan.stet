@@ -25,7 +25,7 @@ pub data Plan { start: Point, corners: List<Corner> = [], end: Point, half_width
 pub data Slice { center: Point, right: Point, left_limit: F64, right_limit: F64 }
 
 // A rounded corner, from slice `first` to slice `last`. A positive turn is to the right.
-pub data Bend { name: Text, first: Size, last: Size, turn: F64, lane: Lane }
+pub data Bend { name: Text, first: Size, last: Size, turn: F64 }
 
 data Arc { entry: Point, exit: Point, heading: Point, turn: F64 }
 
@@ -55,7 +55,7 @@ pub fn Plan.lay_out(self) -> (List<Slice>, List<Bend>) {
     slices.append(@straight(from, arc.entry, lane, next.lane))
     first = slices.size
     slices.append(@curve(next, arc))
-    bends.push(Bend { name: next.name, first, last: slices.size, turn: arc.turn, lane: next.lane })
+    bends.push(Bend { name: next.name, first, last: slices.size, turn: arc.turn })
     (from, lane) = (arc.exit, next.lane)
   }
 

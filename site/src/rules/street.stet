@@ -1,5 +1,4 @@
 // A street that has been laid out, and how to find one's place along it.
-import vectors
 import ./plan { Bend, Plan, Point, Slice, mix }
 import ./roadway { Coordinate, Gate, Post, Roadway, Share, Station }
 
