@@ -1,6 +1,5 @@
-import ../rules/fixtures { zigzag }
+import ../fixtures/streets { either_side, zigzag }
 import ../rules/report { Constants, Nail }
-import ../rules/rides { either_side }
 
 // The first ride crosses the chalk line after about 1,600 counts, and 8 m from the second.
 fn pieces_to(counts: Int) -> (List<Piece>, List<Point>) {

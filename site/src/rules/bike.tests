@@ -1,6 +1,6 @@
 import vectors { vec2 }
+import ../fixtures/streets { elbow }
 import ./courses { Course }
-import ./fixtures { elbow }
 
 fn ridden_to(road: Street, x: F64, y: F64) -> Bike {
   var bike = Bike(road, Place { progress: 0.0, offset: 0.0 })

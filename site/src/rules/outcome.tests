@@ -1,5 +1,5 @@
+import ../fixtures/tracks { Tracked }
 import ./courses { Course }
-import ./tracks { Tracked }
 
 fn bend_with(centimeters: Int, off_limits: Int) -> Lengths {
   Lengths { ridden: 10_000, line: 10_000 + centimeters, off_limits }

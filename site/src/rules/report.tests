@@ -1,11 +1,10 @@
+import ../fixtures/slow_search { Search, Way }
+import ../fixtures/streets { ride_through, zigzag }
+import ../fixtures/tracks { Imprint, Style, Tracked, ride_all_of, three_rides }
 import ./courses { Course }
-import ./fixtures { zigzag }
 import ./plan { Point, Slice }
-import ./ride { Ride, ride_through }
-import ./rides { three_rides }
-import ./slow_search { Search, Way }
+import ./ride { Ride }
 import ./street { Place }
-import ./tracks { Imprint, Style, Tracked, ride_all_of }
 
 // The cold tire makes 11,276.9 counts to the kilometer.
 const constants = Constants { plain: 11_277, working: 11_289 }

@@ -1,30 +1,13 @@
 import vectors { vec2 }
+import ../fixtures/streets { cool, ride_through, zigzag }
+import ../fixtures/tracks { Style, Tracked, ride_all_of }
 import ./bike { Turn }
 import ./courses { Course }
-import ./fixtures { zigzag }
 import ./plan { Plan }
 import ./rides { Rides }
-import ./tracks { Style, Tracked, ride_all_of }
-
-const cool = Conditions { start_celsius: 10.0, end_celsius: 10.0, top_speed: 28.0 }
 
 fn straight() -> Street {
   Street(Plan { start: vec2(0.0, 0.0), end: vec2(300.0, 0.0), half_width: 5.3 })
-}
-
-// Rides straight to each of the targets in turn.
-pub fn ride_through(
-  road: Street,
-  targets: [(F64, F64)],
-  conditions: Conditions = cool,
-  frame: F64 = 0.1,
-) -> Ride {
-  var ride = Ride(road, 0.0, 5000, conditions)
-  for (x, y) in targets {
-    while ride.advance(road, :toward(vec2(x, y)), frame) {}
-  }
-
-  ride
 }
 
 test "300 m on a cold tire is 3,383 counts, at any frame rate" {
@@ -93,7 +76,7 @@ test "every count leads back to the wheel, however she steers through a bend" (m
     tracked.steer(road, steering, frames)
   }
 
-  tracked.ride_out(road, :down_the_middle)
+  tracked.ride_the_rest(road, :down_the_middle)
   expect worst_miss(road, tracked) < 0.003
 }
 

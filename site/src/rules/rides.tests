@@ -1,17 +1,7 @@
 import vectors { vec2 }
+import ../fixtures/streets { either_side, ride_through, zigzag }
+import ../fixtures/tracks { three_rides }
 import ./courses { Course }
-import ./fixtures { zigzag }
-import ./ride { ride_through }
-import ./tracks { Style, Tracked }
-
-// The zigzag's one chalk line runs across y = 50. One ride crosses it at x = 96 and then goes wide,
-// and the other goes wide and then crosses it at x = 104.
-pub fn either_side() -> Rides {
-  Rides([
-    ride_through(zigzag(), [(96.0, 4.0), (96.0, 104.0), (200.0, 104.0)]),
-    ride_through(zigzag(), [(104.0, 0.0), (104.0, 96.0), (200.0, 96.0)]),
-  ])
-}
 
 fn is_at(sample: Sample, x: F64, y: F64) -> Bool { (sample.point - vec2(x, y)).length() < 0.2 }
 
@@ -57,29 +47,6 @@ test "a trip over the curb counts for nothing, however soon it comes after a kep
   // Its whole trail has no sample on the line, and so blurs the trip across it.
   expect at_reading(tripped.trail, road, tripped.logbook.readings[1]).off_limits_meters > 0.001
   for counts in 0..=rides.kept_total() { expect rides.rolled_to(road, counts).off_limits == 0 }
-}
-
-// Keeps to the middle in every third section, and rides the others in a style that's longer.
-fn good_in_parts(road: Street, turn: Int, style: Style) -> Tracked {
-  var tracked = Tracked(road)
-  for section in 0..road.checkpoints().size {
-    tracked.ride_through(
-      section + 1,
-      road,
-      if section % 3 == turn { :down_the_middle } else { style },
-    )
-  }
-
-  tracked
-}
-
-// Each of these is the shortest in some sections.
-pub fn three_rides(road: Street) -> List<Tracked> {
-  [
-    good_in_parts(road, 0, :doubling_back),
-    good_in_parts(road, 1, :over_the_curbs),
-    good_in_parts(road, 2, :over_the_curbs),
-  ]
 }
 
 test "every count of three rides leads back to the wheel, on a section that's kept" {

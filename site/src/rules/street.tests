@@ -1,5 +1,5 @@
 import vectors { vec2 }
-import ./fixtures { elbow, zigzag }
+import ../fixtures/streets { elbow, zigzag }
 
 test "the limits of a bend are 30 cm inside its curbs" {
   bent = elbow()

@@ -1,34 +1,9 @@
 import vectors { vec2 }
+import ../fixtures/days { ride_out, survey_at, work_until }
+import ../fixtures/routes { Route }
 import ./bike { Turn }
 import ./outcome { is_false_gain, outcome }
 import ./plan { Point, turn_between }
-import ./routes { Route }
-
-// Rides down the middle of the road to its end.
-pub fn ride_out(edit survey: Survey) {
-  loop {
-    ahead = survey.road.slice_at(survey.ride.now.place.progress + 4.0)
-    if not survey.advance(:toward(ahead.center), 0.1) { return }
-  }
-}
-
-pub fn survey_at(stage: Stage, course: Course = :harbor) -> Survey {
-  var survey = Survey(course)
-  work_until(stage, edit survey)
-  survey
-}
-
-fn work_until(stage: Stage, edit survey: Survey) {
-  while survey.stage != stage {
-    if survey.stage == :marking {
-      survey.place_marker(survey.counts_due() else 0)
-    } else {
-      ride_out(edit survey)
-    }
-
-    survey.go_on()
-  }
-}
 
 test "calibration takes two rides, and stops at four" {
   var survey = Survey(:harbor)

@@ -1,7 +1,7 @@
 import math { pi }
+import ../fixtures/slow_search { Search }
+import ../fixtures/streets { elbow, zigzag }
 import ./courses { Course }
-import ./fixtures { elbow, zigzag }
-import ./slow_search { Search }
 
 test "the line hugs the inside of a bend" {
   // That's two straights of 90 m, and a quarter circle of radius 5 m in 16 chords.

@@ -1,6 +1,5 @@
-import ../rules/fixtures { zigzag }
+import ../fixtures/streets { ride_through, zigzag }
 import ../rules/report { Constants, Nail }
-import ../rules/ride { ride_through }
 import ../rules/rides { Rides }
 
 fn advice_for(targets: [(F64, F64)], nail: Nail, constant: Int) -> List<Text> {

@@ -1,10 +1,10 @@
 import test_tabs { BrowserTab, css, wait }
+import ../fixtures/routes { Route }
 import ../rules/courses { Course }
-import ../rules/routes { Route }
 import ../rules/street { Street }
 import ../steps {
-  calibrate, click_map, it_fits_a_phone, number, open_course, reading, ride_along,
-  ride_down_the_middle, finish_the_day,
+  calibrate, click_map, finish_the_day, it_fits_a_phone, number, open_course, reading, ride_along,
+  ride_down_the_middle,
 }
 
 with test_tabs

@@ -1,10 +1,10 @@
 import test_tabs { BrowserTab, css, wait }
+import ../fixtures/routes { Route }
 import ../rules/courses { Course }
-import ../rules/routes { Route }
 import ../rules/street { Street }
 import ../steps {
-  calibrate, click_map, drawn_points, ride_along, nail_and_pull, reading, figures_keep_their_units,
-  finish_the_day, it_fits_a_phone, number, open_course, ride_down_the_middle, ride_harbor,
+  calibrate, click_map, drawn_points, figures_keep_their_units, finish_the_day, it_fits_a_phone,
+  nail_and_pull, number, open_course, reading, ride_along, ride_down_the_middle, ride_harbor,
   ride_tightly, tabbed_to_unseen,
 }
 

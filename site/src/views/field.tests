@@ -1,10 +1,10 @@
 import test_tabs { BrowserTab, css, wait }
-import ../rules/routes { Route }
+import ../fixtures/routes { Route }
+import ../rules/courses
 import ../steps {
   all_is_whole, calibrate, it_fits_a_phone, it_fits_any_window, nail_and_pull, open_in_window,
   ride_along, ride_down_the_middle, ride_straight,
 }
-import ../rules/courses
 
 with test_tabs
 

@@ -1,12 +1,12 @@
 import test_tabs { BrowserTab, css, wait }
+import ../fixtures/routes { Route }
 import ../rules/courses { Course }
 import ../rules/plan { Point }
-import ../rules/routes { Route }
 import ../rules/street { Street }
 import ../steps {
-  calibrate, click_map, drawn_points, whole_number, figures_keep_their_units, it_fits_a_phone,
-  number, open_course, reading, ride_harbor, ride_along, ride_straight, ride_tightly, rows,
-  nail_and_pull, ride_down_the_middle,
+  calibrate, click_map, drawn_points, figures_keep_their_units, it_fits_a_phone, nail_and_pull,
+  number, open_course, reading, ride_along, ride_down_the_middle, ride_harbor, ride_straight,
+  ride_tightly, rows, whole_number,
 }
 
 with test_tabs

@@ -1,5 +1,5 @@
+import ../fixtures/days { ride_out, survey_at }
 import ../rules/counter { Logbook }
-import ../rules/survey { ride_out, survey_at }
 
 // A swerve lengthens a ride, so that the rides have different totals.
 type Step = swerve(u8) | finish | ride_another(u8) | strike(u8) | start_over

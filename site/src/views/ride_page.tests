@@ -1,8 +1,8 @@
 import test_tabs { BrowserTab, css, wait }
-import ../rules/routes { Route }
+import ../fixtures/routes { Route }
 import ../steps {
-  calibrate, click_map, figures_keep_their_units, number, open_course, reading, ride_almost_all_of,
-  ride_harbor, rows, ride_along, nail_and_pull, whole_number, it_fits_a_phone,
+  calibrate, click_map, figures_keep_their_units, it_fits_a_phone, nail_and_pull, number,
+  open_course, reading, ride_almost_all_of, ride_along, ride_harbor, rows, whole_number,
 }
 
 with test_tabs
