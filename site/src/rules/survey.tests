@@ -1,9 +1,12 @@
 import vectors { vec2 }
-import ../fixtures/days { ride_out, survey_at, work_until }
+import ../fixtures/days {
+  after_riding, debrief_of, first_readings, follow, ride_out, strike_either_kind, survey_at,
+  work_until,
+}
 import ../fixtures/routes { Route }
 import ./bike { Turn }
 import ./outcome { is_false_gain, outcome }
-import ./plan { Point, turn_between }
+import ./plan { turn_between }
 
 test "calibration takes two rides, and stops at four" {
   var survey = Survey(:harbor)
@@ -45,8 +48,7 @@ test "a safety factor that's asked for after the finish is nailed gets no credit
   survey.choose(Method { has_safety_factor: false })
   while survey.counts_due() is some(due) { survey.place_marker(due) }
   survey.choose(Method { has_safety_factor: true })
-  survey.go_on()
-  found = survey.report() else panic("there's no report")
+  found = debrief_of(survey)
   expect (found.safety, found.placing) == (0, 0)
 }
 
@@ -70,12 +72,12 @@ test "a nail where a straight meets a bend is measured where its pin is drawn" {
 
 test "every course fails if it's ridden down the middle" {
   course = each(Course.harbor, Course.old_town, Course.park)
-  found = survey_at(:debrief, course: course).report() else panic("there's no report")
+  found = debrief_of(Survey(course))
   expect found.verdict == :short and found.advertised_meters == course.meters
 }
 
 test "down the middle of Old Town, the bends with cones gain a little and are plain" {
-  found = survey_at(:debrief, course: :old_town).report() else panic("there's no report")
+  found = debrief_of(Survey(:old_town))
   expect found.bends.size == 13
   for i, bend in found.bends {
     if [2, 5, 7, 11, 12].has(i + 1) {
@@ -100,8 +102,7 @@ fn led_along_the_line(course: Course, lead_meters: F64) -> Report {
     _ = survey.advance(:toward(points[ahead]), 0.1)
   }
 
-  work_until(:debrief, edit survey)
-  survey.report() else panic("there's no report")
+  debrief_of(survey)
 }
 
 test "every course can be measured spot on, without leaving the road or adding counts" {
@@ -120,15 +121,8 @@ test "every course can be certified with the keys alone, without adding counts" 
     _ = survey.advance(:by_hand(error.abs() < 0.1, turn), 0.05)
   }
 
-  work_until(:debrief, edit survey)
-  found = survey.report() else panic("there's no report")
+  found = debrief_of(survey)
   expect found.verdict == :spot_on and found.bends.all(bend => bend.off_limits == 0)
-}
-
-// Whichever doesn't belong to the present stage has to do nothing.
-fn strike_either_kind(edit survey: Survey, index: Size) {
-  survey.strike_calibration_ride(index)
-  survey.strike_course_ride(index)
 }
 
 type Step =
@@ -162,13 +156,6 @@ test "no order of steps breaks the day" (stage: Stage, steps: List<Step>) {
   }
 
   expect (survey.report() is none) == (survey.stage != :debrief)
-}
-
-// Rides to each point in turn.
-fn follow(points: [Point], edit survey: Survey) {
-  for point in points {
-    while survey.advance(:toward(point), 0.1) {}
-  }
 }
 
 type RideStep = finish | some_way | add_ride | start_over | strike(u8)
@@ -210,28 +197,8 @@ test "the rides that count are those that she finished, and didn't drop or strik
   }
 }
 
-const a = Route.wide_at_rope_walk
-const b = Route.wide_at_chapel
-const c = Route.cutting_customs_house
-
-fn after_riding(routes: [Route]) -> Survey {
-  var survey = survey_at(:riding)
-  for route in routes {
-    survey.add_ride()
-    follow(route.points(), edit survey)
-  }
-
-  survey
-}
-
-fn debrief_of(take survey: Survey) -> Report {
-  work_until(:debrief, edit survey)
-  survey.report() else panic("there's no report")
-}
-
-fn first_readings(survey: Survey) -> List<Size> {
-  survey.rides.all.map(ride => ride.logbook.first())
-}
+// Each of these is wide at a bend where the other is tight.
+const both_wide: List<Route> = [:wide_at_rope_walk, :wide_at_chapel]
 
 fn figures_of(
   found: Report,
@@ -240,13 +207,13 @@ fn figures_of(
 }
 
 test "a ride that's wide at one bend fails alone" {
-  (route, meters) = each((a, 995), (b, 994))
+  (route, meters) = each((Route.wide_at_rope_walk, 995), (Route.wide_at_chapel, 994))
   found = debrief_of(after_riding([route]))
   expect found.verdict == :short and (found.length - meters * 100).abs() < 50
 }
 
 test "two rides that each fail are spot on together" {
-  var survey = after_riding([a, b])
+  var survey = after_riding(both_wide)
   expect survey.rides.all.map(ride => (ride.logbook.first(), ride.logbook.latest()))
     == [(110_764, 123_061), (123_061, 135_371)]
   work_until(:debrief, edit survey)
@@ -258,7 +225,7 @@ test "two rides that each fail are spot on together" {
 }
 
 test "a nail beyond the kept total is refused, though both rides were longer" {
-  var survey = after_riding([a, b])
+  var survey = after_riding(both_wide)
   work_until(:marking, edit survey)
   expect survey.refusal(12_228) == :beyond_ride
   for counts in [12_228, 12_227] { survey.place_marker(counts) }
@@ -266,7 +233,7 @@ test "a nail beyond the kept total is refused, though both rides were longer" {
 }
 
 test "a third ride is the last, and its cut corner is kept" {
-  var survey = after_riding([a, b, c])
+  var survey = after_riding(both_wide + [Route.cutting_customs_house])
   survey.add_ride()
   expect survey.ride.is_finished
     and not survey.can_add_ride()
@@ -277,49 +244,50 @@ test "a third ride is the last, and its cut corner is kept" {
 }
 
 test "a ride that's struck out counts for nothing, and the others keep their readings" {
-  (routes, index) = each(([c, a, b], 0), ([a, c, b], 1), ([a, b, c], 2))
-  var survey = after_riding(routes)
+  index = each(0, 1, 2)
+  var survey = after_riding(both_wide[..index] + [Route.cutting_customs_house] + both_wide[index..])
   (starts, reading) = (first_readings(survey), survey.ride.counter.reading())
   survey.strike_course_ride(index)
   expect first_readings(survey) == starts[..index] + starts[index + 1..] and survey.can_add_ride()
   work_until(:debrief, edit survey)
   expect survey.afternoon[0].first() == reading
-  expect figures_of(debrief_of(survey)) == figures_of(debrief_of(after_riding([a, b])))
+  expect figures_of(debrief_of(survey)) == figures_of(debrief_of(after_riding(both_wide)))
 }
 
 test "the last finished ride can't be struck out, nor can any once she recalibrates" {
-  var survey = after_riding([a])
+  var survey = after_riding([:wide_at_rope_walk])
   survey.strike_course_ride(0)
   survey.add_ride()
   survey.strike_course_ride(0)
-  follow(b.points(), edit survey)
+  follow(Route.wide_at_chapel.points(), edit survey)
   survey.go_on()
   survey.strike_course_ride(0)
   expect first_readings(survey) == [110_764, 123_061]
 }
 
 test "a ride that's dropped halfway counts for nothing, and the counter runs on" {
-  var survey = after_riding([a])
+  var survey = after_riding([:wide_at_rope_walk])
   survey.add_ride()
-  follow(b.points()[..130], edit survey)
+  follow(Route.wide_at_chapel.points()[..130], edit survey)
   reading = survey.ride.counter.reading()
   expect survey.ride.logbook.sections()[..3] == [1543, 934, 1063]
   survey.start_over()
   expect first_readings(survey) == [110_764] and survey.ride.logbook.readings == [reading]
 
-  follow(b.points()[..130], edit survey)
+  follow(Route.wide_at_chapel.points()[..130], edit survey)
   reading_after = survey.ride.counter.reading()
   survey.go_on()
   expect survey.ride.logbook.readings == [reading_after]
   work_until(:debrief, edit survey)
-  expect figures_of(debrief_of(survey)) == figures_of(debrief_of(after_riding([a])))
+  expect figures_of(debrief_of(survey))
+    == figures_of(debrief_of(after_riding([:wide_at_rope_walk])))
 
   survey.ride_again()
   expect survey.rides.all.is_empty() and survey.latest_ride_number() == 1
 }
 
 test "starting over drops the latest ride that still counts" {
-  var survey = after_riding([a, b, c])
+  var survey = after_riding(both_wide + [Route.cutting_customs_house])
   survey.strike_course_ride(2)
   reading = survey.ride.counter.reading()
   survey.start_over()
@@ -334,7 +302,8 @@ test "on foot, she can't ride, and it's still the afternoon" {
 }
 
 test "every ride meets the same weather" {
-  found = after_riding([a, a, a]).rides.all.map(ride => ride.logbook.sections())
+  found = after_riding(List.filled(3, Route.wide_at_rope_walk)).rides.all
+    .map(ride => ride.logbook.sections())
   expect found == [found[0], found[0], found[0]]
 }
 
@@ -421,7 +390,8 @@ test "going back keeps her choices, and can't be done from the debrief" {
   work_until(:debrief, edit survey)
   expect survey.nails.map(nail => nail.counts) == [2815, 5629, 8443, 11_257]
   survey.go_back()
-  found = survey.report() else panic("there's no report")
+  expect survey.stage == :debrief
+  found = debrief_of(survey)
   expect found.verdict == :short and (found.length - 99_910).abs() < 10
 }
 
@@ -439,7 +409,7 @@ test "going back allows no fifth afternoon ride until one is struck out" {
 }
 
 test "going back keeps the same sections of two rides" {
-  var survey = after_riding([a, b])
+  var survey = after_riding([:wide_at_rope_walk, :wide_at_chapel])
   work_until(:marking, edit survey)
   stretches = survey.rides.stretches()
   survey.go_back()
