@@ -1,5 +1,7 @@
 import test_tabs { css, open_tab }
-import ./steps { open_course, reading, ride_straight }
+import ./steps/looking { reading }
+import ./steps/opening { open_course }
+import ./steps/riding { ride_straight }
 
 with test_tabs
 

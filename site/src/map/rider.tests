@@ -4,7 +4,9 @@ import vectors { vec2 }
 import ../rules/courses { Course }
 import ../rules/street { Street }
 import ../rules/taut_line { TautLine }
-import ../steps { calibrate, click_map, number, open_in_window }
+import ../steps/looking { number }
+import ../steps/opening { open_in_window }
+import ../steps/riding { calibrate, click_map }
 
 with test_tabs
 

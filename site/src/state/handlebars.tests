@@ -1,5 +1,7 @@
 import test_tabs { BrowserTab, css, wait }
-import ../steps { click_map, number, open_course, reading, rows }
+import ../steps/looking { number, reading, rows }
+import ../steps/opening { open_course }
+import ../steps/riding { click_map }
 
 with test_tabs
 

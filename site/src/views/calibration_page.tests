@@ -1,8 +1,8 @@
 import test_tabs { css, role, wait }
-import ../steps {
-  click_map, figures_keep_their_units, it_fits_a_phone, open_course, ride_straight, rows,
-  tabbed_to_unseen,
-}
+import ../steps/layout { figures_keep_their_units, it_fits_a_phone, tabbed_to_unseen }
+import ../steps/looking { rows }
+import ../steps/opening { open_course }
+import ../steps/riding { click_map, ride_straight }
 
 with test_tabs
 

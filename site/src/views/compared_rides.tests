@@ -2,10 +2,10 @@ import test_tabs { BrowserTab, css, wait }
 import ../fixtures/routes { Route }
 import ../rules/courses { Course }
 import ../rules/street { Street }
-import ../steps {
-  calibrate, click_map, finish_the_day, it_fits_a_phone, number, open_course, reading, ride_along,
-  ride_down_the_middle,
-}
+import ../steps/layout { it_fits_a_phone }
+import ../steps/looking { number, reading }
+import ../steps/opening { open_course }
+import ../steps/riding { calibrate, finish_the_day, ride_along, ride_down_the_middle }
 
 with test_tabs
 

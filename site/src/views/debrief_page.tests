@@ -2,10 +2,12 @@ import test_tabs { BrowserTab, css, wait }
 import ../fixtures/routes { Route }
 import ../rules/courses { Course }
 import ../rules/street { Street }
-import ../steps {
-  calibrate, click_map, drawn_points, figures_keep_their_units, finish_the_day, it_fits_a_phone,
-  nail_and_pull, number, open_course, reading, ride_along, ride_down_the_middle, ride_harbor,
-  ride_tightly, tabbed_to_unseen,
+import ../steps/layout { figures_keep_their_units, it_fits_a_phone, tabbed_to_unseen }
+import ../steps/looking { drawn_points, number, reading }
+import ../steps/opening { open_course }
+import ../steps/riding {
+  calibrate, click_map, finish_the_day, nail_and_pull, ride_along, ride_down_the_middle,
+  ride_harbor, ride_tightly,
 }
 
 with test_tabs

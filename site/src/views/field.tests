@@ -1,10 +1,9 @@
 import test_tabs { BrowserTab, css, wait }
 import ../fixtures/routes { Route }
 import ../rules/courses
-import ../steps {
-  all_is_whole, calibrate, it_fits_a_phone, it_fits_any_window, nail_and_pull, open_in_window,
-  ride_along, ride_down_the_middle, ride_straight,
-}
+import ../steps/layout { all_is_whole, it_fits_a_phone, it_fits_any_window }
+import ../steps/opening { open_in_window }
+import ../steps/riding { calibrate, nail_and_pull, ride_along, ride_down_the_middle, ride_straight }
 
 with test_tabs
 

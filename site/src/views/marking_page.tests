@@ -3,10 +3,12 @@ import ../fixtures/routes { Route }
 import ../rules/courses { Course }
 import ../rules/plan { Point }
 import ../rules/street { Street }
-import ../steps {
-  calibrate, click_map, drawn_points, figures_keep_their_units, it_fits_a_phone, nail_and_pull,
-  number, open_course, reading, ride_along, ride_down_the_middle, ride_harbor, ride_straight,
-  ride_tightly, rows, whole_number,
+import ../steps/layout { figures_keep_their_units, it_fits_a_phone }
+import ../steps/looking { drawn_points, number, reading, rows, whole_number }
+import ../steps/opening { open_course }
+import ../steps/riding {
+  calibrate, click_map, nail_and_pull, ride_along, ride_down_the_middle, ride_harbor, ride_straight,
+  ride_tightly,
 }
 
 with test_tabs

@@ -1,8 +1,10 @@
 import test_tabs { BrowserTab, css, wait }
 import ../fixtures/routes { Route }
-import ../steps {
-  calibrate, click_map, figures_keep_their_units, it_fits_a_phone, nail_and_pull, number,
-  open_course, reading, ride_almost_all_of, ride_along, ride_harbor, rows, whole_number,
+import ../steps/layout { figures_keep_their_units, it_fits_a_phone }
+import ../steps/looking { number, reading, rows, whole_number }
+import ../steps/opening { open_course }
+import ../steps/riding {
+  calibrate, click_map, nail_and_pull, ride_almost_all_of, ride_along, ride_harbor,
 }
 
 with test_tabs

@@ -1,0 +1,87 @@
+// Checks that the page fits its window.
+import test_tabs { BrowserTab, css, wait }
+
+// Tabs down the notebook's page, and names each control that's behind its footer when it's reached.
+pub fn tabbed_to_unseen(tab: BrowserTab) -> List<Text> {
+  control = css(".notebook :is(button, input):focus")
+  var unseen = List<Text>()
+  tab.press_in("Zoom in", "tab")
+  while tab.count(css("footer :focus")) == 0 {
+    if tab.count(control) == 1
+        and tab.bounding_box(control).overlaps(tab.bounding_box(css("footer"))) {
+      unseen.push(tab.name_of(control))
+    }
+
+    tab.press("tab")
+  }
+
+  unseen
+}
+
+// Any small word after a number in the notebook is taken for its unit, and has to be on its line.
+pub fn figures_keep_their_units(tab: BrowserTab) {
+  words = tab.texts(css(".notebook")).join("").split(' ').list()
+  var pairs = List<Text>()
+  for i in 1..words.size {
+    // The numbers in "Rides 1 and 3 agree" are names, and not figures.
+    if words.get(i - 2) == "Rides" or words.get(i - 4) == "Rides" { continue }
+    if words[i - 1].bytes.last() is some('0'..='9') and words[i].bytes.first() is some('a'..='z') {
+      pairs.push(words[i - 1..i + 1].join(" "))
+    }
+  }
+
+  expect tab.texts(css(".notebook .figure")).map(figure => figure.split(' ').list()[..2].join(" "))
+    == pairs
+
+  // Only the certificate's length has a line that's as high as two of the smallest.
+  expect tab.bounding_boxes(css(".notebook .figure:not(.length *)")).all(box => box.height < 30.0)
+}
+
+// Nothing scrolls sideways, and each button, choice, figure and step holds its own words.
+pub fn all_is_whole(tab: BrowserTab, width: Int, height: Int) {
+  tab.resize(width, height)
+  wait(200ms)
+  holders = [
+    "html, header, .courses li, .notebook, .bends, .readings, .compared, footer, dialog",
+    "button, label, td, h1, h2, p, dl div, .badge",
+  ]
+  for selector in holders { expect not tab.overflows_horizontally(css(selector)) }
+  expect tab.bounding_boxes(css("button, label, header li, td"))
+    .all(box => 0.0 <= box.x <= F64(width) - box.width)
+
+  neighbors =
+    tab.bounding_boxes(css(".field > header > *, .notebook footer button, .courses button"))
+  for i, box in neighbors { expect not neighbors[..i].any(other => other.overlaps(box)) }
+}
+
+// Goes through the widths that README.md allows, at the lowest height for each, and then the
+// windows where the notebook is at its narrowest. The window is wide again afterward.
+pub fn it_fits_any_window(tab: BrowserTab) {
+  for width in 321..1000 by 40 {
+    all_is_whole(tab, width, if width < 568 { 550 } else { 320 })
+  }
+
+  for (width, height) in [(320, 550), (551, 550), (568, 320), (640, 400), (761, 1024)] {
+    all_is_whole(tab, width, height)
+  }
+
+  tab.resize(1280, 800)
+}
+
+// The narrowest each way up is what a scroll bar leaves of the notebook in the smallest window. The
+// window is wide again afterward.
+pub fn it_fits_a_phone(tab: BrowserTab) {
+  it_fits_any_window(tab)
+  for (width, height) in [(390, 800), (360, 640), (320, 640), (305, 640), (568, 320), (522, 320)] {
+    tab.resize(width, height)
+    wait(1s)
+    expect not tab.overflows_horizontally(
+      css(".notebook, .bends, .readings, .compared, fieldset label")
+    )
+    expect width < 320 or not tab.overflows_horizontally(css("html"))
+    expect tabbed_to_unseen(tab) == []
+    figures_keep_their_units(tab)
+  }
+
+  tab.resize(1280, 800)
+}
