@@ -1,12 +1,11 @@
 import random
 import test_tabs { BoundingBox, BrowserTab, css, wait }
-import vectors { vec2 }
 import ../rules/courses { Course }
 import ../rules/street { Street }
 import ../rules/taut_line { TautLine }
-import ../steps/looking { number }
-import ../steps/opening { open_in_window }
-import ../steps/riding { calibrate, click_map }
+import ../steps/looking { map_view }
+import ../steps/opening { open_course }
+import ../steps/riding { calibrate, click_map, stops_down_the_middle }
 
 with test_tabs
 
@@ -37,8 +36,8 @@ fn the_bicycle_is_in_sight(tab: BrowserTab) {
 
 fn is_in_sight(tab: BrowserTab, point: Point) -> Bool {
   map = tab.bounding_box("Map")
-  shown = (tab.attribute("Map", "viewBox") else "").split(' ').list().map(number)
-  pixel = (point - vec2(shown[0], shown[1])) * (map.width / shown[2])
+  shown = map_view(tab)
+  pixel = (point - shown.corner) * (map.width / shown.size.x)
   spot = BoundingBox { x: map.x + pixel.x, y: map.y + pixel.y, width: 1.0, height: 1.0 }
   is_within(spot, map) and not tab.bounding_boxes(css(panels)).any(panel => panel.overlaps(spot))
 }
@@ -75,10 +74,10 @@ fn calibrate_in_sight(tab: BrowserTab) {
 
 fn zoom_and_turn_the_phone(tab: BrowserTab, width: Int, height: Int) {
   for button in ["Zoom in", "Zoom out", "Zoom out", "Zoom in"] {
-    before = tab.attribute("Map", "viewBox")
+    before = map_view(tab)
     tab.tap(button)
     wait(1s)
-    expect tab.attribute("Map", "viewBox") != before
+    expect map_view(tab) != before
     the_bicycle_is_in_sight(tab)
   }
 
@@ -96,7 +95,7 @@ test "on a phone, she sees the bicycle and the road ahead at every stop" {
     (Course.harbor, 320, 550),
     (Course.harbor, 568, 320),
   )
-  tab = open_in_window(course, width, height)
+  tab = open_course(course: course, window: (width, height), is_touch: true)
   calibrate_in_sight(tab)
 
   // She taps 14 m ahead, and can see 21 m.
@@ -138,7 +137,7 @@ test "nothing hides the bicycle on the straight, in any window and at any zoom o
   set_time_limit(10m)
   is_touch = each(true, false)
   var dice = random.new(if is_touch { 1 } else { 2 })
-  tab = open_in_window(:harbor, 320, 550, is_touch: is_touch)
+  tab = open_course(window: (320, 550), is_touch: is_touch)
   for _ in 0..2 {
     tab.click("Ride straight to the far nail")
     for _ in 0..12 {
@@ -151,27 +150,15 @@ test "nothing hides the bicycle on the straight, in any window and at any zoom o
   expect tab.is_enabled("Go to the start")
 }
 
-// There's one at each bend, since a curb would stop her if she aimed across its corner.
-fn stops_down_the_middle(course: Course) -> List<Point> {
-  road = Street(course.plan())
-  var stops = [road.slices[0].center].list()
-  for i, slice in road.slices[..road.slices.size - 2] {
-    is_far = (slice.center - stops[stops.size - 1]).length() > 35.0
-    if is_far or road.bends.any(bend => bend.apex() == i) { stops.push(slice.center) }
-  }
-
-  stops
-}
-
 test "nothing hides the bicycle on a course, in any window and whichever way it points" {
   set_time_limit(30m)
 
   // Old Town has the tallest small map.
   (course, is_touch) = each((Course.old_town, true), (Course.harbor, false))
   var dice = random.new(if is_touch { 3 } else { 4 })
-  tab = open_in_window(course, 1280, 800, is_touch: is_touch)
+  tab = open_course(course: course, is_touch: is_touch)
   calibrate(tab, "Go to the start")
-  for i, stop in stops_down_the_middle(course) {
+  for i, stop in stops_down_the_middle(course, 35.0) {
     // She aims from further out in a large window, where the next stop is in view.
     zoom_by_wheel(tab, -4)
     tab.resize(1280, 800)

@@ -1,5 +1,5 @@
 import test_tabs { BrowserTab, css, wait }
-import ../steps/looking { number, reading, rows }
+import ../steps/looking { map_view, number, reading, rows }
 import ../steps/opening { open_course }
 import ../steps/riding { click_map }
 
@@ -22,18 +22,16 @@ test "a click rides to that point, and the counter shows how far it was" {
   expect 104_562 <= reading(tab) <= 104_563 and is_still(tab)
 }
 
-fn west_edge(tab: BrowserTab) -> F64 { number(tab.attribute("Map", "viewBox") else "") }
-
 test "a click that trembles keeps its aim, though the map slides beneath it" {
   set_time_limit(2m)
   tab = open_course()
   click_map(tab, 90.0, 0.0)
   wait(800ms)
-  before = west_edge(tab)
+  before = map_view(tab).corner.x
   tab.point_at("Map", 100.0, 0.0)
   tab.pointer_down()
   wait(each(100ms, 200ms))
-  slid = west_edge(tab) - before
+  slid = map_view(tab).corner.x - before
 
   // These are about one pixel, and about twelve.
   tab.point_at("Map", 100.0 + slid, each(0.2, -2.0))
@@ -124,14 +122,10 @@ test "a touch that's interrupted stops her" {
   expect is_still(tab) and reading(tab) > 104_000
 }
 
-fn meters_across(tab: BrowserTab) -> F64 {
-  number((tab.attribute("Map", "viewBox") else "").split(' ').list()[2])
-}
-
 test "a pinch zooms the map, and she rides nowhere" {
   set_time_limit(2m)
   tab = open_course()
-  before = meters_across(tab)
+  before = map_view(tab).size.x
   tab.finger_down("Map", 30.0, -10.0)
   tab.finger_down("Map", 30.0, 10.0, finger: 2)
   zoom = each(2.0, 0.6)
@@ -144,7 +138,7 @@ test "a pinch zooms the map, and she rides nowhere" {
   wait(1s)
   tab.finger_up(finger: left)
   wait(2s)
-  expect reading(tab) == 104_000 and (before / meters_across(tab)).is_near(zoom, 0.05)
+  expect reading(tab) == 104_000 and (before / map_view(tab).size.x).is_near(zoom, 0.05)
 
   tab.finger_down("Map", 20.0, 0.0)
   tab.finger_up()

@@ -21,3 +21,12 @@ pub fn drawn_points(tab: BrowserTab, selector: Str) -> List<Point> {
   xy = path.split(' ').list().map(number)
   List.filled_by(xy.size / 2, i => vec2(xy[i * 2], xy[i * 2 + 1]))
 }
+
+// The part of the land that the map shows, in meters.
+pub data MapView { corner: Point, size: Point }
+
+pub fn map_view(tab: BrowserTab) -> MapView {
+  [x, y, width, height] = (tab.attribute("Map", "viewBox") else "").split(' ').list().map(number)
+    else panic("the map's viewBox isn't four numbers")
+  MapView { corner: vec2(x, y), size: vec2(width, height) }
+}

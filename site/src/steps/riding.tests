@@ -1,9 +1,11 @@
 // Rides the bicycle, and works through the day's stages.
 import test_tabs { BrowserTab, wait }
+import ../fixtures/routes { Route }
 import ../rules/courses { Course }
 import ../rules/plan { Point }
 import ../rules/street { Street }
 import ../rules/taut_line { TautLine }
+import ./opening { open_course }
 
 // Clicks a point of the map, which is given in meters.
 pub fn click_map(tab: BrowserTab, x: F64, y: F64) {
@@ -73,21 +75,39 @@ fn is_one_hop(points: [Point]) -> Bool {
     and points.all(point => (point - points[0]).cross(chord).abs() < 0.5 * chord.length())
 }
 
-// Rides near the middle of any course, and stops about 20 m before the end of its street. She
-// begins near the slice `first`.
-pub fn ride_almost_all_of(tab: BrowserTab, course: Course, first: Size = 0) {
+// Calibrates on Harbor Kilometer, and rides each route in turn.
+pub fn open_after_riding(routes: [Route]) -> BrowserTab {
+  tab = open_course()
+  calibrate(tab, "Go to the start")
+  for i, route in routes {
+    if i > 0 { tab.click("Add a ride") }
+    ride_along(tab, route.points())
+  }
+
+  tab
+}
+
+// Points of the center line, from the slice `first` to about 20 m before the end of the street.
+// They're just over `meters` apart, and there's one at each bend too, since a curb would stop her
+// if she aimed across its corner.
+pub fn stops_down_the_middle(course: Course, meters: F64, first: Size = 0) -> List<Point> {
   road = Street(course.plan())
   last = road.slices.size - 5
-  var from = road.slices[first].center
+  var stops = [road.slices[first].center].list()
   for i in first..=last {
-    slice = road.slices[i]
-    if (slice.center - from).length() > 40.0
-        or road.bends.any(bend => bend.apex() == i)
-        or i == last {
-      from = slice.center
-      click_map(tab, from.x, from.y)
-      wait(3s)
-    }
+    center = road.slices[i].center
+    is_far = (center - stops[stops.size - 1]).length() > meters
+    if is_far or road.bends.any(bend => bend.apex() == i) or i == last { stops.push(center) }
+  }
+
+  stops
+}
+
+// She has to be near the slice `first` already.
+pub fn ride_almost_all_of(tab: BrowserTab, course: Course, first: Size = 0) {
+  for stop in stops_down_the_middle(course, 40.0, first: first)[1..] {
+    click_map(tab, stop.x, stop.y)
+    wait(3s)
   }
 }
 

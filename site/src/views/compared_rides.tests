@@ -95,7 +95,7 @@ test "three rides are compared, and struck out until one is left" {
 
 test "three rides of the longest course fit a phone, before and after the debrief" {
   set_time_limit(80m)
-  tab = open_course(title: Course.park.title)
+  tab = open_course(course: :park)
   calibrate(tab, "Go to the start")
   for ride in 1..=3 {
     if ride > 1 { tab.click("Add a ride") }

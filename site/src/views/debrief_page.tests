@@ -1,13 +1,14 @@
 import test_tabs { BrowserTab, css, wait }
+import vectors { vec2 }
 import ../fixtures/routes { Route }
 import ../rules/courses { Course }
 import ../rules/street { Street }
 import ../steps/layout { figures_keep_their_units, it_fits_a_phone, tabbed_to_unseen }
-import ../steps/looking { drawn_points, number, reading }
+import ../steps/looking { drawn_points, map_view, number, reading }
 import ../steps/opening { open_course }
 import ../steps/riding {
-  calibrate, click_map, finish_the_day, nail_and_pull, ride_along, ride_down_the_middle,
-  ride_harbor, ride_tightly,
+  calibrate, click_map, finish_the_day, nail_and_pull, open_after_riding, ride_along,
+  ride_down_the_middle, ride_harbor, ride_tightly,
 }
 
 with test_tabs
@@ -66,7 +67,7 @@ test "a careful ride is certified with no extra counts" {
 test "along the shortest line of each longer course, no label is hidden and no bend is green" {
   set_time_limit(10m)
   course = each(Course.old_town, Course.park)
-  tab = open_course(title: course.title)
+  tab = open_course(course: course)
   calibrate(tab, "Go to the start")
   ride_tightly(tab, course)
   the_labels_are_clear(tab)
@@ -79,7 +80,7 @@ test "along the shortest line of each longer course, no label is hidden and no b
 
 // Works a day with a ride near the middle, which fails on any course.
 fn debrief_down_the_middle(course: Course) -> BrowserTab {
-  tab = open_course(title: course.title)
+  tab = open_course(course: course)
   calibrate(tab, "Go to the start")
   ride_down_the_middle(tab, course)
   it_fits_a_phone(tab)
@@ -137,17 +138,6 @@ test "a cut across the sidewalk is green, and the bends that she rode wide are r
 
 fn rides_line(tab: BrowserTab) -> Text { tab.texts(css(".certificate p:last-child")).join("") }
 
-fn after_riding(routes: [Route]) -> BrowserTab {
-  tab = open_course()
-  calibrate(tab, "Go to the start")
-  for i, route in routes {
-    if i > 0 { tab.click("Add a ride") }
-    ride_along(tab, route.points())
-  }
-
-  tab
-}
-
 // Each bend names the ride whose figure is ticked in the comparison.
 fn the_kept_rides_agree(tab: BrowserTab) {
   named = tab.texts(css(".kept-from"))
@@ -160,7 +150,7 @@ fn the_kept_rides_agree(tab: BrowserTab) {
 
 test "two rides that don't agree can be spot on, and her best" {
   set_time_limit(15m)
-  tab = after_riding([:wide_at_rope_walk, :wide_at_chapel])
+  tab = open_after_riding([:wide_at_rope_walk, :wide_at_chapel])
   compared = tab.texts(css(".compared tr, .kept-total, .agreement"))
 
   // A third ride coasts to its end while she's asked about dropping it.
@@ -197,7 +187,7 @@ test "two rides that don't agree can be spot on, and her best" {
 
 test "a corner that's cut on the third ride is green, and the debrief fits a phone" {
   set_time_limit(15m)
-  tab = after_riding([:wide_at_rope_walk, :wide_at_chapel, :cutting_customs_house])
+  tab = open_after_riding([:wide_at_rope_walk, :wide_at_chapel, :cutting_customs_house])
   finish_the_day(tab)
 
   expect tab.texts(css(".certificate h2")) == ["Certified: safely long"]
@@ -239,7 +229,7 @@ test "a trip over the curb isn't held against her if none of that ride is kept" 
 
 test "riding again goes on from the last ride that counted, and a longer course isn't her best" {
   set_time_limit(15m)
-  tab = after_riding([:shortest])
+  tab = open_after_riding([:shortest])
   expect reading(tab) == 122_995
   tab.click("Add a ride")
   ride_harbor(tab)
@@ -265,14 +255,14 @@ test "riding again goes on from the last ride that counted, and a longer course 
 }
 
 fn a_close_up_has_a_way_back(tab: BrowserTab) {
-  whole = tab.attribute("Map", "viewBox")
+  whole = map_view(tab)
   expect not tab.is_visible("Whole course")
   tab.click("5 Chapel")
   wait(3s)
-  expect tab.attribute("Map", "viewBox") != whole
+  expect map_view(tab) != whole
   tab.click("Whole course")
   wait(3s)
-  expect tab.attribute("Map", "viewBox") == whole and not tab.is_visible("Whole course")
+  expect map_view(tab) == whole and not tab.is_visible("Whole course")
 }
 
 table Color | in_table: Str          | on_map: Str {
@@ -317,8 +307,9 @@ fn the_map_agrees(tab: BrowserTab) {
   // The corner by the chapel is at (190, 35).
   tab.click("5 Chapel")
   wait(3s)
-  box = (tab.attribute("Map", "viewBox") else "").split(' ').list().map(number)
-  expect (box[0] + box[2] / 2.0 - 190.0).hypot(box[1] + box[3] / 2.0 - 35.0) < 4.0 and box[3] < 90.0
+  shown = map_view(tab)
+  expect (shown.corner + shown.size / 2.0 - vec2(190.0, 35.0)).length() < 4.0
+    and shown.size.y < 90.0
 }
 
 // Once the map has settled on the whole course, each label is whole and uncovered.

@@ -2,7 +2,7 @@ import test_tabs { BrowserTab, css, wait }
 import ../fixtures/routes { Route }
 import ../rules/courses
 import ../steps/layout { all_is_whole, it_fits_a_phone, it_fits_any_window }
-import ../steps/opening { open_in_window }
+import ../steps/opening { open_course }
 import ../steps/riding { calibrate, nail_and_pull, ride_along, ride_down_the_middle, ride_straight }
 
 with test_tabs
@@ -16,7 +16,7 @@ fn it_fits_either_way_up(tab: BrowserTab) {
 
 test "a day of three rides fits a touch screen, either way up" {
   set_time_limit(20m)
-  tab = open_in_window(:harbor, 1280, 800)
+  tab = open_course(is_touch: true)
   calibrate(tab, "Go to the start")
   for route in [Route.shortest, Route.wide_at_chapel, Route.wide_at_rope_walk] {
     if route != :shortest { tab.click("Add a ride") }
@@ -41,7 +41,7 @@ test "a day of three rides fits a touch screen, either way up" {
 test "every stage of every course fits any window, on a touch screen" {
   set_time_limit(30m)
   course = each(courses.Course.all)
-  tab = open_in_window(course, 1280, 800)
+  tab = open_course(course: course, is_touch: true)
   for _ in 0..4 { ride_straight(tab) }
   it_fits_a_phone(tab)
   tab.click("Go to the start")

@@ -1,14 +1,13 @@
 import test_tabs { BrowserTab, css, wait }
-import ../fixtures/routes { Route }
 import ../rules/courses { Course }
 import ../rules/plan { Point }
 import ../rules/street { Street }
 import ../steps/layout { figures_keep_their_units, it_fits_a_phone }
-import ../steps/looking { drawn_points, number, reading, rows, whole_number }
+import ../steps/looking { drawn_points, map_view, number, reading, rows, whole_number }
 import ../steps/opening { open_course }
 import ../steps/riding {
-  calibrate, click_map, nail_and_pull, ride_along, ride_down_the_middle, ride_harbor, ride_straight,
-  ride_tightly,
+  calibrate, click_map, nail_and_pull, open_after_riding, ride_down_the_middle, ride_harbor,
+  ride_straight, ride_tightly,
 }
 
 with test_tabs
@@ -189,12 +188,12 @@ fn a_click_moves_the_pin_and_a_drag_does_not(tab: BrowserTab) {
   extra = tab.value("Extra counts")
   expect number(extra).is_near(1691.0 - 2815.0, 12.0)
 
-  before = tab.attribute("Map", "viewBox")
+  before = map_view(tab)
   tab.point_at("Map", 150.0, 35.0)
   tab.pointer_down()
   tab.point_at("Map", 110.0, 35.0)
   tab.pointer_up()
-  expect tab.value("Extra counts") == extra and tab.attribute("Map", "viewBox") != before
+  expect tab.value("Extra counts") == extra and map_view(tab) != before
 }
 
 fn nails_go_in_and_come_out(tab: BrowserTab) {
@@ -235,11 +234,7 @@ fn counter_at(tab: BrowserTab, counts: Int) -> Int {
 
 test "after two rides, the nails go along the kept sections alone" {
   set_time_limit(10m)
-  tab = open_course()
-  calibrate(tab, "Go to the start")
-  ride_along(tab, Route.wide_at_rope_walk.points())
-  tab.click("Add a ride")
-  ride_along(tab, Route.wide_at_chapel.points())
+  tab = open_after_riding([:wide_at_rope_walk, :wide_at_chapel])
   for ride in 1..=2 { tab.click("Ride {ride}’s readings") }
   starts = tab.texts(css(".readings td:nth-child(2)")).map(whole_number)
   (first, second) = (starts[..9], starts[9..])
@@ -380,11 +375,7 @@ fn trail_drawn(tab: BrowserTab) -> List<List<Point>> {
 
 test "after two rides, going back leaves her trail as it was" {
   set_time_limit(10m)
-  tab = open_course()
-  calibrate(tab, "Go to the start")
-  ride_along(tab, Route.wide_at_rope_walk.points())
-  tab.click("Add a ride")
-  ride_along(tab, Route.wide_at_chapel.points())
+  tab = open_after_riding([:wide_at_rope_walk, :wide_at_chapel])
   compared = rows(tab, ".compared")
   tab.click("Go and recalibrate")
   calibrate(tab, "Mark the course")
@@ -402,7 +393,7 @@ test "after two rides, going back leaves her trail as it was" {
 
 // Works up to marking, and checks the counts of each calibration's two rides on the way.
 fn open_marking(course: Course, morning: Int, afternoon: Int) -> BrowserTab {
-  tab = open_course(title: course.title)
+  tab = open_course(course: course)
   for _ in 0..2 { ride_straight(tab) }
   expect counts_listed(tab) == [morning, morning]
   tab.click("Go to the start")

@@ -4,7 +4,8 @@ import ../steps/layout { figures_keep_their_units, it_fits_a_phone }
 import ../steps/looking { number, reading, rows, whole_number }
 import ../steps/opening { open_course }
 import ../steps/riding {
-  calibrate, click_map, nail_and_pull, ride_almost_all_of, ride_along, ride_harbor,
+  calibrate, click_map, nail_and_pull, open_after_riding, ride_almost_all_of, ride_along,
+  ride_harbor,
 }
 
 with test_tabs
@@ -214,9 +215,7 @@ test "the question for a ride that's under way is true until she answers, even a
 
 test "partway through a second ride, each question says what would go, and Cancel keeps it" {
   set_time_limit(10m)
-  tab = open_course()
-  calibrate(tab, "Go to the start")
-  ride_along(tab, Route.shortest.points())
+  tab = open_after_riding([:shortest])
   tab.click("Add a ride")
   ride_along(tab, Route.shortest.points()[..60])
   stopped = reading(tab)
