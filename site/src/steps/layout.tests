@@ -1,12 +1,20 @@
 // Checks that the page fits its window.
 import test_tabs { BrowserTab, css, wait }
 
+// No page of the notebook has nearly this many controls.
+const most_presses = 100
+
 // Tabs down the notebook's page, and names each control that's behind its footer when it's reached.
 pub fn tabbed_to_unseen(tab: BrowserTab) -> List<Text> {
   control = css(".notebook :is(button, input):focus")
+
+  // Tab skips a footer whose buttons are all disabled, and leaves the notebook instead.
+  is_footer_skipped = tab.count(css("footer button:enabled")) == 0
   var unseen = List<Text>()
   tab.press_in("Zoom in", "tab")
-  while tab.count(css("footer :focus")) == 0 {
+  for _ in 0..most_presses {
+    if tab.count(css("footer :focus")) == 1 { return unseen }
+    if is_footer_skipped and tab.count(css(".notebook :focus")) == 0 { return unseen }
     if tab.count(control) == 1
         and tab.bounding_box(control).overlaps(tab.bounding_box(css("footer"))) {
       unseen.push(tab.name_of(control))
@@ -15,7 +23,7 @@ pub fn tabbed_to_unseen(tab: BrowserTab) -> List<Text> {
     tab.press("tab")
   }
 
-  unseen
+  panic("Tab never reached the end of the notebook's page")
 }
 
 // Any small word after a number in the notebook is taken for its unit, and has to be on its line.

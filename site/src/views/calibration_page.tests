@@ -69,3 +69,12 @@ test "Tab brings each control into sight, however low the window is" {
     expect tabbed_to_unseen(tab) == []
   }
 }
+
+test "Tab goes through a page whose footer has only a disabled button" {
+  set_time_limit(2m)
+  tab = open_course(window: (1280, 300))
+  ride_straight(tab)
+  expect tab.is_disabled("Go to the start") and tabbed_to_unseen(tab) == []
+  tab.press("shift+tab")
+  expect tab.is_focused("Strike out Ride 1")
+}
