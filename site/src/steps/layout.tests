@@ -1,6 +1,21 @@
 // Checks that the page fits its window.
 import test_tabs { BrowserTab, css, wait }
 
+// A window is a width and a height, and none is in two of these lists. These are small phones,
+// upright and on their sides.
+pub const phones: List<(Int, Int)> = [(320, 640), (568, 320), (667, 375)]
+
+// These go through the widths that README.md allows, at the lowest height for each, and then the
+// windows where the notebook is at its narrowest.
+const edge_windows: List<(Int, Int)> = List
+    .filled_by(17, i => 321 + 40 * i)
+    .map(width => (width, if width < 568 { 550 } else { 320 }))
+  + [(320, 550), (551, 550), (640, 400), (761, 1024)]
+
+// These are two wider phones, and what a scroll bar leaves of the notebook in the smallest window,
+// each way up.
+const other_narrow_windows: List<(Int, Int)> = [(360, 640), (390, 800), (305, 640), (522, 320)]
+
 // No page of the notebook has nearly this many controls.
 const most_presses = 100
 
@@ -46,7 +61,7 @@ pub fn figures_keep_their_units(tab: BrowserTab) {
 }
 
 // Nothing scrolls sideways, and each button, choice, figure and step holds its own words.
-pub fn all_is_whole(tab: BrowserTab, width: Int, height: Int) {
+fn all_is_whole_at(tab: BrowserTab, width: Int, height: Int) {
   tab.resize(width, height)
   wait(200ms)
   holders = [
@@ -60,27 +75,19 @@ pub fn all_is_whole(tab: BrowserTab, width: Int, height: Int) {
   neighbors =
     tab.bounding_boxes(css(".field > header > *, .notebook footer button, .courses button"))
   for i, box in neighbors { expect not neighbors[..i].any(other => other.overlaps(box)) }
+  expect tab.count(css("header li")) == 5 or tab.count(css(".home")) == 1
 }
 
-// Goes through the widths that README.md allows, at the lowest height for each, and then the
-// windows where the notebook is at its narrowest. The window is wide again afterward.
-pub fn it_fits_any_window(tab: BrowserTab) {
-  for width in 321..1000 by 40 {
-    all_is_whole(tab, width, if width < 568 { 550 } else { 320 })
-  }
-
-  for (width, height) in [(320, 550), (551, 550), (568, 320), (640, 400), (761, 1024)] {
-    all_is_whole(tab, width, height)
-  }
-
+// The window is wide again afterward, so that she can ride in long hops.
+pub fn all_is_whole(tab: BrowserTab, windows: [(Int, Int)] = phones + edge_windows) {
+  for (width, height) in windows { all_is_whole_at(tab, width, height) }
   tab.resize(1280, 800)
 }
 
-// The narrowest each way up is what a scroll bar leaves of the notebook in the smallest window. The
-// window is wide again afterward.
-pub fn it_fits_a_phone(tab: BrowserTab) {
-  it_fits_any_window(tab)
-  for (width, height) in [(390, 800), (360, 640), (320, 640), (305, 640), (568, 320), (522, 320)] {
+// This is slower, since it also tabs down a narrow notebook and reads its figures.
+pub fn all_is_whole_and_usable(tab: BrowserTab) {
+  all_is_whole(tab)
+  for (width, height) in phones + other_narrow_windows {
     tab.resize(width, height)
     wait(1s)
     expect not tab.overflows_horizontally(

@@ -1,5 +1,5 @@
 import test_tabs { css, role, wait }
-import ../steps/layout { figures_keep_their_units, it_fits_a_phone, tabbed_to_unseen }
+import ../steps/layout { all_is_whole_and_usable, figures_keep_their_units, tabbed_to_unseen }
 import ../steps/looking { rows }
 import ../steps/opening { open_course }
 import ../steps/riding { click_map, ride_straight }
@@ -16,7 +16,7 @@ test "two rides give the constant, and open the way to the course" {
   expect tab.texts(css(".sum > *"))
     == ["6,764 counts in 600 m, rounded up:", "11,274 counts per km"]
   expect tab.texts(css(".celsius")) == ["11 °C"]
-  it_fits_a_phone(tab)
+  all_is_whole_and_usable(tab)
   tab.click("Go to the start")
   expect tab.texts(css("[aria-current]")) == ["Ride"]
   figures_keep_their_units(tab)

@@ -2,7 +2,7 @@ import test_tabs { BrowserTab, css, wait }
 import ../fixtures/routes { Route }
 import ../rules/courses { Course }
 import ../rules/street { Street }
-import ../steps/layout { it_fits_a_phone }
+import ../steps/layout { all_is_whole_and_usable }
 import ../steps/looking { number, reading }
 import ../steps/opening { open_course }
 import ../steps/riding { calibrate, finish_the_day, ride_along, ride_down_the_middle }
@@ -76,7 +76,7 @@ test "three rides are compared, and struck out until one is left" {
   the_table_agrees(tab, 3)
   expect_disagreement(tab, 1, 2, "Rope Walk")
   for ride in 1..=3 { tab.click("Ride {ride}’s readings") }
-  it_fits_a_phone(tab)
+  all_is_whole_and_usable(tab)
 
   (sums, stopped) = (tab.texts(css("details .sum")), reading(tab))
   tab.double_click("Strike out Ride 1")
@@ -103,8 +103,8 @@ test "three rides of the longest course fit a phone, before and after the debrie
   }
 
   expect tab.count(css(".kept")) == 13
-  it_fits_a_phone(tab)
+  all_is_whole_and_usable(tab)
   finish_the_day(tab, course: :park)
   expect tab.count(css(".kept")) == 13 and tab.count(css(".kept-from")) == 13
-  it_fits_a_phone(tab)
+  all_is_whole_and_usable(tab)
 }

@@ -3,7 +3,7 @@ import vectors { vec2 }
 import ../fixtures/routes { Route }
 import ../rules/courses { Course }
 import ../rules/street { Street }
-import ../steps/layout { figures_keep_their_units, it_fits_a_phone, tabbed_to_unseen }
+import ../steps/layout { all_is_whole_and_usable, figures_keep_their_units, tabbed_to_unseen }
 import ../steps/looking { drawn_points, map_view, number, reading }
 import ../steps/opening { open_course }
 import ../steps/riding {
@@ -35,7 +35,7 @@ test "a ride from corner to corner fails, though its wheel measured the full dis
   expect figures(tab, ".bends strong")[0].is_near(-12.89, 0.3)
   the_figures_agree(tab)
   the_map_agrees(tab)
-  it_fits_a_phone(tab)
+  all_is_whole_and_usable(tab)
 
   tab.click("Ride it again")
   expect tab.texts(css("[aria-current]")) == ["Ride"] and tab.count(css(".nails .sign")) == 0
@@ -83,7 +83,7 @@ fn debrief_down_the_middle(course: Course) -> BrowserTab {
   tab = open_course(course: course)
   calibrate(tab, "Go to the start")
   ride_down_the_middle(tab, course)
-  it_fits_a_phone(tab)
+  all_is_whole_and_usable(tab)
   the_labels_are_clear(tab)
   finish_the_day(tab, course: course)
   the_labels_are_clear(tab)
@@ -91,7 +91,7 @@ fn debrief_down_the_middle(course: Course) -> BrowserTab {
   expect tab.texts(css(".certificate h2")) == ["Failed: a short course"]
   the_figures_agree(tab, course: course)
   expect tabbed_to_unseen(tab) == []
-  it_fits_a_phone(tab)
+  all_is_whole_and_usable(tab)
   tab
 }
 
@@ -198,7 +198,7 @@ test "a corner that's cut on the third ride is green, and the debrief fits a pho
   the_labels_are_clear(tab)
   for ride in 1..=3 { tab.click("Ride {ride}’s readings") }
   expect tab.count(css(".rides button")) == 0
-  it_fits_a_phone(tab)
+  all_is_whole_and_usable(tab)
 
   tab.click("Ride it again")
   expect tab.count(css(".faint, .compared, .rides")) == 0

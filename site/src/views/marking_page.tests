@@ -2,7 +2,7 @@ import test_tabs { BrowserTab, css, wait }
 import ../rules/courses { Course }
 import ../rules/plan { Point }
 import ../rules/street { Street }
-import ../steps/layout { figures_keep_their_units, it_fits_a_phone }
+import ../steps/layout { all_is_whole_and_usable, figures_keep_their_units }
 import ../steps/looking { drawn_points, map_view, number, reading, rows, whole_number }
 import ../steps/opening { open_course }
 import ../steps/riding {
@@ -26,9 +26,9 @@ test "marking the course" {
   bad_counts_are_refused(tab)
   a_click_moves_the_pin_and_a_drag_does_not(tab)
   nails_go_in_and_come_out(tab)
-  it_fits_a_phone(tab)
+  all_is_whole_and_usable(tab)
   tab.click("Undo a nail")
-  it_fits_a_phone(tab)
+  all_is_whole_and_usable(tab)
 }
 
 test "the constant and the safety factor are held for as long as any nail is in" {
@@ -265,7 +265,7 @@ test "after two rides, the nails go along the kept sections alone" {
   expect status(tab) == "Your kept sections end at {kept.sum().with_commas()} counts."
   figures_keep_their_units(tab)
   tab.click("−1")
-  it_fits_a_phone(tab)
+  all_is_whole_and_usable(tab)
 }
 
 fn constants_shown(tab: BrowserTab) -> List<Text> { tab.texts(css("fieldset label")) }
@@ -347,7 +347,7 @@ test "going back by the keyboard keeps her four rides and her choices, but not t
   tab.press("enter")
   expect tab.is_focused("Notebook") and counts_listed(tab) == [3377, 3377, 3377, 3377]
   expect tab.is_disabled("Ride straight to the far nail")
-  it_fits_a_phone(tab)
+  all_is_whole_and_usable(tab)
 
   tab.click("Mark the course")
   expect tab.is_checked("Afternoon") and not tab.is_checked("Add the 0.1% safety factor")

@@ -1,6 +1,6 @@
 import test_tabs { BrowserTab, css, wait }
 import ../fixtures/routes { Route }
-import ../steps/layout { figures_keep_their_units, it_fits_a_phone }
+import ../steps/layout { all_is_whole_and_usable, figures_keep_their_units }
 import ../steps/looking { number, reading, rows, whole_number }
 import ../steps/opening { open_course }
 import ../steps/riding {
@@ -124,7 +124,7 @@ test "a second ride can be started over or dropped, and the first is left as it 
   past_chandlery = Route.wide_at_chapel.points()[..130]
   ride_along(tab, past_chandlery)
   expect first_reading(tab) == ended and tab.is_disabled("Add a ride")
-  it_fits_a_phone(tab)
+  all_is_whole_and_usable(tab)
 
   stopped = reading(tab)
   tab.click("Start over")
