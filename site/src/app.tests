@@ -1,7 +1,7 @@
-import test_tabs { css, open_tab }
-import ./steps/looking { reading }
+import test_tabs { BrowserTab, css, open_tab, wait }
+import ./steps/looking { number, reading }
 import ./steps/opening { open_course }
-import ./steps/riding { ride_straight }
+import ./steps/riding { finish_the_day, ride_down_the_middle, ride_straight, ride_tightly }
 
 with test_tabs
 
@@ -10,6 +10,44 @@ test "the first screen offers three courses" {
   expect tab.texts(css("h3")) == ["Harbor Kilometer", "Old Town 1500", "Heron Park 2K"]
   expect tab.texts(css(".courses .muted"))
     == ["1,000 m · 9 bends", "1,500 m · 13 bends", "2,000 m · 13 bends"]
+}
+
+// A real screen has more frames than the other tests take, and the figures are the same.
+fn ride_the_straight_twice(tab: BrowserTab) {
+  tab.set_frame_rate(60)
+  for _ in 0..2 { ride_straight(tab) }
+  tab.set_frame_rate(10)
+}
+
+test "the example in README.md runs as shown" {
+  set_time_limit(15m)
+  tab = open_course()
+  ride_the_straight_twice(tab)
+  expect tab.texts(css(".readings strong, .sum strong"))
+    == ["3,382", "3,382", "11,274 counts per km"]
+  tab.click("Go to the start")
+  ride_down_the_middle(tab, :harbor)
+  expect tab.texts(css(".sign")).has("End of ride")
+  tab.click("Go and recalibrate")
+  ride_the_straight_twice(tab)
+  expect tab.texts(css(".readings strong")) == ["3,377", "3,377"]
+  tab.click("Mark the course")
+  expect tab.texts(css("fieldset label:has(:checked)")) == ["Average 11,266"]
+  for name in ["250 m marker", "500 m marker", "750 m marker", "finish"] {
+    tab.click("Nail the {name}")
+  }
+
+  expect tab.texts(css(".badge"))
+    == ["250 m at 2,820", "500 m at 5,639", "750 m at 8,459", "Finish at 11,278"]
+  tab.click("Pull the line taut")
+  wait(4s)
+  expect tab.texts(css(".certificate h2")) == ["Failed: a short course"]
+
+  tab.click("Ride it again")
+  ride_tightly(tab, :harbor)
+  finish_the_day(tab)
+  expect tab.texts(css(".certificate h2")) == ["Certified: spot on"]
+  expect number(tab.texts(css(".length"))[0]).is_near(1001.0, 0.5)
 }
 
 test "a saved best is shown on its own course, and never for a short one" {
